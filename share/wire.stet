@@ -1,0 +1,136 @@
+// The datagrams of the protocol, which PROTOCOL.md lays out byte by byte.
+import crc
+import cursor { Cursor }
+
+// With its IP and UDP headers, a datagram of this size fits in an Ethernet frame.
+pub const max_datagram_size = 1452
+
+const magic = "CM"
+const checksum_size = 4
+
+table Kind    | code: u8 {
+  ask_listing | 0x01
+  listing     | 0x81
+  refused     | 0xfe
+}
+
+// A reply repeats its request's id, which the client chooses.
+pub data Request { id: u32, question: Question }
+pub data Reply { id: u32, answer: Answer }
+
+pub type Question = listing(movie: u16)
+pub type Answer = listing(Listing) | refused(Refusal)
+
+pub data Listing { movie_count: u16, size: u64, title: Text }
+
+pub table Refusal | code: u8 | message: Str {
+  no_such_movie   | 1        | "there's no such movie"
+}
+
+// The datagram is damaged, or isn't of the kind that was expected.
+pub data Malformed {}
+
+pub fn Request.encode(self) -> List<u8> {
+  var body = List<u8>()
+  body.put_be32(@id)
+  kind: Kind = match @question {
+    :listing(movie) => {
+      body.put_be16(movie)
+      :ask_listing
+    }
+  }
+
+  seal(kind, body)
+}
+
+pub fn decode_request(datagram: [u8]) -> Request? {
+  kind = try checked_kind(datagram)
+  var fields = fields_of(datagram)
+  request = read_request(kind, edit fields) catch _ { return none }
+  if fields.is_at_end() { request } else { none }
+}
+
+fn read_request(kind: Kind, edit fields: Cursor) -> Request {
+  id = fields.be32()
+  question: Question = match kind {
+    :ask_listing => :listing(fields.be16())
+    else => fail Malformed {}
+  }
+
+  Request { id, question }
+}
+
+pub fn Reply.encode(self) -> List<u8> {
+  var body = List<u8>()
+  body.put_be32(@id)
+  kind: Kind = match @answer {
+    :listing(listing) => {
+      put_listing(edit body, listing)
+      :listing
+    }
+    :refused(refusal) => {
+      body.push(refusal.code)
+      :refused
+    }
+  }
+
+  seal(kind, body)
+}
+
+pub fn decode_reply(datagram: [u8]) -> Reply? {
+  kind = try checked_kind(datagram)
+  var fields = fields_of(datagram)
+  reply = read_reply(kind, edit fields) catch _ { return none }
+  if fields.is_at_end() { reply } else { none }
+}
+
+fn read_reply(kind: Kind, edit fields: Cursor) -> Reply {
+  id = fields.be32()
+  answer: Answer = match kind {
+    :listing => :listing(read_listing(edit fields))
+    :refused => :refused(read_refusal(edit fields))
+    else => fail Malformed {}
+  }
+
+  Reply { id, answer }
+}
+
+fn put_listing(edit body: List<u8>, listing: Listing) {
+  body.put_be16(listing.movie_count)
+  body.put_be64(listing.size)
+  body.extend(listing.title)
+}
+
+fn read_listing(edit fields: Cursor) -> Listing {
+  Listing { movie_count: fields.be16(), size: fields.be64(), title: read_title(edit fields) }
+}
+
+// A title runs to the end of the fields.
+fn read_title(edit fields: Cursor) -> Text {
+  fields.bytes(fields.remaining()).utf8() else fail Malformed {}
+}
+
+fn read_refusal(edit fields: Cursor) -> Refusal {
+  code = fields.u8()
+  Refusal.all.first_where(refusal => refusal.code == code) else fail Malformed {}
+}
+
+fn seal(kind: Kind, body: [u8]) -> List<u8> {
+  var datagram = copy magic.bytes
+  datagram.push(kind.code)
+  datagram.extend(body)
+  datagram.put_be32(crc.crc32(0, datagram))
+  datagram
+}
+
+// Returns none unless the datagram is whole, and is of this protocol.
+fn checked_kind(datagram: [u8]) -> Kind? {
+  end = datagram.size - checksum_size
+  if end <= magic.size or not datagram.starts_with(magic) { return none }
+  if datagram.be32(end) != crc.crc32(0, datagram[..end]) { return none }
+  Kind.all.first_where(kind => kind.code == datagram[magic.size])
+}
+
+fn fields_of(datagram: [u8]) -> Cursor {
+  cursor.new(datagram[magic.size + 1..datagram.size - checksum_size])
+}

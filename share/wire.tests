@@ -1,0 +1,26 @@
+import sim
+
+test "a request reads back as it was written" (request: Request) {
+  expect decode_request(request.encode()) == request
+  expect decode_reply(request.encode()) is none
+}
+
+test "a reply reads back as it was written" (reply: Reply) {
+  expect decode_reply(reply.encode()) == reply
+  expect decode_request(reply.encode()) is none
+}
+
+test "a datagram that's changed or cut short is dropped" (request: Request, flip: u8) {
+  var datagram = request.encode()
+  at = Sim.below(datagram.size)
+  expect decode_request(datagram[..at]) is none
+
+  datagram[at] ^= flip
+  expect (decode_request(datagram) is none) == (flip != 0)
+}
+
+test "only the one spelling of a message is accepted" (kind: Kind, body: List<u8>) {
+  datagram = seal(kind, body)
+  if decode_request(datagram) is some(request) { expect request.encode() == datagram }
+  if decode_reply(datagram) is some(reply) { expect reply.encode() == datagram }
+}
