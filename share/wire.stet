@@ -10,16 +10,17 @@ const checksum_size = 4
 
 table Kind    | code: u8 {
   ask_listing | 0x01
+  token       | 0x80
   listing     | 0x81
   refused     | 0xfe
 }
 
 // A reply repeats its request's id, which the client chooses.
-pub data Request { id: u32, question: Question }
+pub data Request { id: u32, token: u64, question: Question }
 pub data Reply { id: u32, answer: Answer }
 
 pub type Question = listing(movie: u16)
-pub type Answer = listing(Listing) | refused(Refusal)
+pub type Answer = token(u64) | listing(Listing) | refused(Refusal)
 
 pub data Listing { movie_count: u16, size: u64, title: Text }
 
@@ -33,6 +34,7 @@ pub data Malformed {}
 pub fn Request.encode(self) -> List<u8> {
   var body = List<u8>()
   body.put_be32(@id)
+  body.put_be64(@token)
   kind: Kind = match @question {
     :listing(movie) => {
       body.put_be16(movie)
@@ -52,18 +54,23 @@ pub fn decode_request(datagram: [u8]) -> Request? {
 
 fn read_request(kind: Kind, edit fields: Cursor) -> Request {
   id = fields.be32()
+  token = fields.be64()
   question: Question = match kind {
     :ask_listing => :listing(fields.be16())
     else => fail Malformed {}
   }
 
-  Request { id, question }
+  Request { id, token, question }
 }
 
 pub fn Reply.encode(self) -> List<u8> {
   var body = List<u8>()
   body.put_be32(@id)
   kind: Kind = match @answer {
+    :token(token) => {
+      body.put_be64(token)
+      :token
+    }
     :listing(listing) => {
       put_listing(edit body, listing)
       :listing
@@ -87,6 +94,7 @@ pub fn decode_reply(datagram: [u8]) -> Reply? {
 fn read_reply(kind: Kind, edit fields: Cursor) -> Reply {
   id = fields.be32()
   answer: Answer = match kind {
+    :token => :token(fields.be64())
     :listing => :listing(read_listing(edit fields))
     :refused => :refused(read_refusal(edit fields))
     else => fail Malformed {}

@@ -24,3 +24,7 @@ test "only the one spelling of a message is accepted" (kind: Kind, body: List<u8
   if decode_request(datagram) is some(request) { expect request.encode() == datagram }
   if decode_reply(datagram) is some(reply) { expect reply.encode() == datagram }
 }
+
+test "a token's reply is no larger than any request" (request: Request, token: u64) {
+  expect Reply { id: request.id, answer: :token(token) }.encode().size <= request.encode().size
+}

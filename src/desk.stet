@@ -1,17 +1,21 @@
 // The front desk, which answers each request with one datagram.
 import net
 import tasks
-import /share/wire { Answer, Listing, Reply }
+import /share/wire { Answer, Listing, Reply, Request }
 import ./library { Movie }
+import ./tokens { Tokens }
+
+type Desk { movies: [Movie], tokens: Tokens }
 
 data Datagram { sender: net.Peer, bytes: List<u8> }
 
 // Returns once it's canceled, or if the socket fails.
 pub fn serve(socket: net.Socket, movies: [Movie]) {
+  desk = Desk { movies, tokens: tokens.new() }
   tasks.workers<Datagram>(
     limits: tasks.request_limits,
     () => next_datagram(socket),
-    datagram => handle_datagram(socket, movies, datagram),
+    datagram => desk.handle(socket, datagram),
   )
 }
 
@@ -24,17 +28,27 @@ fn next_datagram(socket: net.Socket) -> tasks.Next<Datagram> {
   }
 }
 
-fn handle_datagram(socket: net.Socket, movies: [Movie], datagram: Datagram) {
+fn Desk.handle(self, socket: net.Socket, datagram: Datagram) {
   request = wire.decode_request(datagram.bytes) else return
-  answer = match request.question {
-    :listing(movie) => listing(movies, movie)
-  }
+  answer = @answer(datagram.sender, request, Clock.monotonic()) else return
 
   // If the reply is lost, the client asks again.
   _ = Udp.reply(socket, datagram.sender, Reply { id: request.id, answer }.encode())
 }
 
-fn listing(movies: [Movie], number: Size) -> Answer {
-  movie = movies.get(number) else return :refused(:no_such_movie)
-  :listing(Listing { movie_count: u16(movies.size), size: u64(movie.size), title: movie.title })
+// Returns none for a sender that has no address to reply to.
+fn Desk.answer(self, sender: net.Peer, request: Request, now: MonotonicTime) -> Answer? {
+  endpoint = try sender.endpoint()
+  if not @tokens.accepts(request.token, endpoint, now) {
+    return :token(@tokens.issue(endpoint, now))
+  }
+
+  match request.question {
+    :listing(movie) => @listing(movie)
+  }
+}
+
+fn Desk.listing(self, number: Size) -> Answer {
+  movie = @movies.get(number) else return :refused(:no_such_movie)
+  :listing(Listing { movie_count: u16(@movies.size), size: u64(movie.size), title: movie.title })
 }

@@ -1,6 +1,6 @@
 // These tests run the real main on a simulated network, disk and clock.
 import random
-import server/scenarios { checkpoint, run_command, send_sigterm, udp_connect_to, write_bytes }
+import server/scenarios { checkpoint, run_command, send_sigterm, udp_connect_to, wait, write_bytes }
 import /share/wire { Answer, Question, Request }
 
 with scenarios
@@ -33,12 +33,19 @@ fn send(client: Str, bytes: [u8]) -> List<u8> {
   write_bytes(client, bytes, 100ms).bytes()
 }
 
-fn ask(client: Str, question: Question) -> Answer {
-  datagram = send(client, Request { id: 7, question }.encode())
+fn ask_with(token: u64, client: Str, question: Question) -> Answer {
+  datagram = send(client, Request { id: 7, token, question }.encode())
   reply = wire.decode_reply(datagram) else panic("no reply")
   expect reply.id == 7
   reply.answer
 }
+
+fn token_of(client: Str) -> u64 {
+  :token(token) = ask_with(0, client, :listing(0)) else panic("no token")
+  token
+}
+
+fn ask(client: Str, question: Question) -> Answer { ask_with(token_of(client), client, question) }
 
 test "the movies are listed in order of title" {
   with_server(() => {
@@ -48,6 +55,25 @@ test "the movies are listed in order of title" {
       and second.size == 3200
       and second.movie_count == 2
     expect ask("cabin", :listing(2)) == :refused(:no_such_movie)
+  })
+}
+
+test "a token works only for the address that it was sent to" {
+  with_server(() => {
+    token = token_of("cabin")
+    expect ask_with(token, "cabin", :listing(0)) is :listing(_)
+    expect ask_with(token, "forger", :listing(0)) is :token(other) and other != token
+  })
+}
+
+test "a token lasts for at least five minutes, and at most ten" {
+  with_server(() => {
+    wait(each(0s, 299s))
+    token = token_of("cabin")
+    wait(299s)
+    expect ask_with(token, "cabin", :listing(0)) is :listing(_)
+    wait(301s)
+    expect ask_with(token, "cabin", :listing(0)) is :token(_)
   })
 }
 
