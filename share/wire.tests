@@ -19,10 +19,12 @@ test "a datagram that's changed or cut short is dropped" (request: Request, flip
   expect (decode_request(datagram) is none) == (flip != 0)
 }
 
-test "only the one spelling of a message is accepted" (kind: Kind, body: List<u8>) {
-  datagram = seal(kind, body)
-  if decode_request(datagram) is some(request) { expect request.encode() == datagram }
-  if decode_reply(datagram) is some(reply) { expect reply.encode() == datagram }
+test "only the one spelling of a message is accepted" (kind: Kind, noise: [u8; 64]) {
+  for size in 0..=noise.size {
+    datagram = seal(kind, noise[..size])
+    if decode_request(datagram) is some(request) { expect request.encode() == datagram }
+    if decode_reply(datagram) is some(reply) { expect reply.encode() == datagram }
+  }
 }
 
 test "a token's reply is no larger than any request" (request: Request, token: u64) {
