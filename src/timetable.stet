@@ -30,7 +30,7 @@ pub type Timetable { pub readonly segment_count: SegmentCount, pub readonly gaps
   claim every layer in 1..@gaps.size { @gaps[layer - 1] == 2 * @gaps[layer] }
 
 // The segments from `first` up to, but not including, `end`.
-pub data Span { first: Int, end: Int }
+pub data Span { first: Size, end: Size }
 
 // The movie is padded with idle slots, so that its length can be halved for each layer.
 pub fn new(segment_count: SegmentCount) -> Timetable {
@@ -52,18 +52,38 @@ pub fn Timetable.gap(self, depth: Int) -> Int {
   @gaps[depth - 1]
 }
 
+pub fn Timetable.is_enough(self, depth: Int, max_gap: Int) -> Bool {
+  1 <= depth <= @max_depth() and @gap(depth) <= max_gap
+}
+
+// How many slots ago the layer last started the movie.
+pub spec fn Timetable.position(self, layer: Int, slot: Int) -> Int {
+  require 0 <= layer < @max_depth()
+
+  if layer == 0 { slot % @gaps[0] } else { (slot + @gaps[layer]) % @gaps[layer - 1] }
+}
+
 // Returns none if the layer is idle in that slot.
-pub fn Timetable.segment_at(self, layer: Size, slot: Int) -> Int? {
-  require layer < @max_depth() and slot >= 0
+pub fn Timetable.segment_at(self, layer: Size, slot: Size) -> Int? {
+  require layer < @max_depth()
+  claim (result is none) == (@position(layer, slot) >= @segment_count)
+  claim if result is some(segment) { segment == @position(layer, slot) }
 
   position = if layer == 0 { slot % @gaps[0] } else { (slot + @gaps[layer]) % @gaps[layer - 1] }
   if position < @segment_count { position } else { none }
 }
 
+// The layer has the segments from `first` up to `end`, one in each slot from `start` on.
+pub spec fn Timetable.carries(self, layer: Size, start: Size, first: Size, end: Size) -> Bool {
+  layer < @max_depth()
+    and end <= @segment_count
+    and every segment in first..end { @position(layer, start + segment - first) == segment }
+}
+
 // Returns the first slot, from `earliest` on, in which one of the layers starts the movie.
 pub fn Timetable.next_start(self, depth: Int, earliest: Size) -> Size {
   require 1 <= depth <= @max_depth()
-  claim earliest <= result < earliest + @gap(depth) and result % @gap(depth) == 0
+  claim earliest <= result < earliest + @gap(depth) and @boundary(depth - 1, result) == 0
 
   earliest.round_up(@gap(depth))
 }
@@ -72,15 +92,37 @@ pub fn Timetable.next_start(self, depth: Int, earliest: Size) -> Size {
 // begin where the next layer's end, and there may be none.
 pub fn Timetable.span(self, layer: Size, start: Size) -> Span {
   require layer < @max_depth()
-  claim every segment in result.first..result.end {
-    @segment_at(layer, start + segment - result.first) == segment
+  claim result.first <= result.end and @carries(layer, start, result.first, result.end)
+
+  first = @boundary(layer, start)
+  end = if layer == 0 { @segment_count } else { @boundary(layer - 1, start) }
+  proof if layer > 0 { remainder_of_double(start, @gaps[layer]) }
+  prove every segment in first..end { @position(layer, start + segment - first) == segment } by {
+    if layer == 0 {
+      remainder_counts_up(start, segment - first, @gaps[0])
+    } else {
+      remainder_counts_up(start + @gaps[layer], segment - first, @gaps[layer - 1])
+    }
   }
 
-  end = if layer == 0 { @segment_count } else { @boundary(layer - 1, start) }
-  Span { first: @boundary(layer, start), end }
+  Span { first, end }
 }
 
 // Returns how far into the movie the latest start on layers 0 to `layer` is.
-fn Timetable.boundary(self, layer: Size, slot: Size) -> Int {
+pub fn Timetable.boundary(self, layer: Size, slot: Size) -> Size {
+  require layer < @max_depth()
+
   min(slot % @gaps[layer], @segment_count)
+}
+
+proof fn remainder_counts_up(n: Int, step: Int, divisor: Int) {
+  require n >= 0 and step >= 0 and divisor >= 1 and n % divisor + step < divisor
+  claim (n + step) % divisor == n % divisor + step
+}
+
+// A slot is in either the first or the second half of a double gap.
+proof fn remainder_of_double(n: Int, gap: Int) {
+  require n >= 0 and gap >= 1
+  claim n % (2 * gap) == n % gap
+    or (n % (2 * gap) == n % gap + gap and (n + gap) % (2 * gap) == n % gap)
 }

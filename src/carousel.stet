@@ -1,0 +1,143 @@
+// The channels, what each one carries, and the plans that rely on them.
+import ./plan { Leg, Plan }
+import ./timetable { Timetable }
+
+pub data Airing { movie: Size, segment: Int }
+
+// What each channel carries in one slot, which is one segment or nothing.
+pub data Lineup { slot: Size, airings: List<Airing?> }
+
+data Duty { movie: Size, layer: Size }
+data Channel { duty: Duty? = none }
+
+// - `slot`: the first slot that hasn't been lined up yet.
+// - `max_gap`: the most slots that may pass between two starts of a movie.
+// - `layers`: for each movie, the channels that new plans use, from layer 0 up.
+// - `issued`: every plan so far.
+pub type Carousel {
+  pub readonly slot: Size,
+  pub readonly max_gap: Int,
+  pub readonly timetables: List<Timetable>,
+  pub readonly layers: List<List<Size>>,
+  channels: List<Channel>,
+  issued: ProofOnly<List<Plan>>,
+}
+  claim @layers.size == @timetables.size
+  claim every movie, numbers in @layers { @timetables[movie].is_enough(numbers.size, @max_gap) }
+  claim every channel in @channels { has_real_duty(channel, @timetables) }
+  claim every movie, numbers in @layers { carry_layers(@channels, numbers, movie) }
+  claim every plan in @issued {
+    every leg in plan.legs { is_kept(plan, leg, @channels, @timetables) }
+  }
+
+spec fn has_real_duty(channel: Channel, timetables: [Timetable]) -> Bool {
+  if channel.duty is some(duty) {
+    duty.movie < timetables.size and duty.layer < timetables[duty.movie].max_depth()
+  }
+}
+
+spec fn carry_layers(channels: [Channel], numbers: [Size], movie: Int) -> Bool {
+  every layer, number in numbers {
+    number < channels.size
+      and channels[number].duty is some(duty)
+      and duty.movie == movie
+      and duty.layer == layer
+  }
+}
+
+spec fn is_kept(plan: Plan, leg: Leg, channels: [Channel], timetables: [Timetable]) -> Bool {
+  leg.channel < channels.size
+    and channels[leg.channel].duty is some(duty)
+    and duty.movie == plan.movie
+    and duty.movie < timetables.size
+    and timetables[duty.movie].carries(duty.layer, plan.start, leg.first, leg.end)
+}
+
+// `shares` says how many channels each movie gets.
+pub fn new(
+  take timetables: List<Timetable>,
+  shares: [Size],
+  channel_count: Size,
+  max_gap: Int,
+) -> Carousel {
+  require shares.size == timetables.size and shares.sum() <= channel_count
+  require every movie, share in shares { timetables[movie].is_enough(share, max_gap) }
+  claim result.max_gap == max_gap and result.channels.size == channel_count
+
+  var channels = List<Channel>(), layers = List<List<Size>>()
+  for movie, share in shares {
+    layers.push(List.filled_by(share, layer => Size(channels.size + layer)))
+    channels.append(List.filled_by(share, layer => Channel { duty: Duty { movie, layer } }))
+  }
+
+  channels.grow_to(channel_count, Channel {})
+  Carousel { slot: 0, max_gap, timetables, layers, channels, issued: proof_only([]) }
+}
+
+pub fn Carousel.issue(edit self, movie: Size) -> Plan {
+  require movie < @timetables.size
+  claim result.movie == movie and @issued == old @issued + [result]
+
+  // The plan starts soon, and has each segment arrive before it must play.
+  claim @slot <= result.start < @slot + @max_gap
+  claim every segment in 0..@timetables[movie].segment_count { result.supplies_in_time(segment) }
+
+  timetable = @timetables[movie]
+  start = timetable.next_start(@layers[movie].size, @slot)
+  plan = Plan { movie, start, legs: legs_from(start, timetable, @layers[movie]) }
+  @issued = proof_only(@issued + [plan])
+  plan
+}
+
+// Returns the legs in the order that they play.
+fn legs_from(start: Size, timetable: Timetable, channels: [Size]) -> List<Leg> {
+  require 1 <= channels.size <= timetable.max_depth()
+  require timetable.boundary(channels.size - 1, start) == 0
+  claim every segment in 0..timetable.segment_count { is_covered(segment, result) }
+
+  var legs = List<Leg>()
+  for layer, channel in reverse channels {
+    invariant every segment in 0..timetable.segment_count {
+      if layer == 0 or segment < timetable.boundary(layer - 1, start) { is_covered(segment, legs) }
+    }
+
+    span = timetable.span(layer, start)
+    if span.first < span.end { legs.push(Leg { channel, first: span.first, end: span.end }) }
+  }
+
+  legs
+}
+
+spec fn is_covered(segment: Int, legs: [Leg]) -> Bool {
+  any leg in legs { leg.has(segment) }
+}
+
+pub fn Carousel.next_lineup(edit self) -> Lineup {
+  // Each slot is lined up just once, with one entry for each channel.
+  claim result.slot == old @slot and @slot == result.slot + 1
+  claim result.airings.size == @channels.size
+
+  // Whatever any plan expects in this slot is on the channel that the plan named.
+  claim every plan in @issued {
+    every leg in plan.legs { delivers(result, plan, leg) }
+  }
+
+  lineup = Lineup { slot: @slot, airings: @channels.map(channel => @airing_on(channel)) }
+  @slot += 1
+  lineup
+}
+
+spec fn delivers(lineup: Lineup, plan: Plan, leg: Leg) -> Bool {
+  every segment in leg.first..leg.end {
+    if plan.arrival_slot(leg, segment) == lineup.slot {
+      lineup.airings.get(leg.channel) is some(some(airing))
+        and airing.movie == plan.movie
+        and airing.segment == segment
+    }
+  }
+}
+
+fn Carousel.airing_on(self, channel: Channel) -> Airing? {
+  Duty { movie, layer } = try channel.duty
+  Airing { movie, segment: try @timetables[movie].segment_at(layer, @slot) }
+}
