@@ -1,5 +1,5 @@
 // A cabin that does as its plan says. It's written from README.md's words.
-type Viewer { plan: Plan, length: Size, held: Set<Int> = Set() }
+type Viewer { plan: Plan, length: Size, held: Set<Int> = Set(), most_held: Size = 0 }
 
 fn Viewer.live_through(edit self, lineup: Lineup) {
   elapsed = lineup.slot - @plan.start
@@ -15,8 +15,12 @@ fn Viewer.live_through(edit self, lineup: Lineup) {
     expect @held.add(leg.first + elapsed)
   }
 
+  @most_held = max(@most_held, @held.size)
   @held.swap_remove(playing)
 }
+
+// The buffer that the plan named was exactly enough.
+fn Viewer.has_finished(self) -> Bool { @held.is_empty() and @most_held == @plan.buffer_segments() }
 
 fn Carousel.admit(edit self, movie: Size) -> Viewer {
   plan = @issue(movie)
@@ -56,6 +60,6 @@ test "a cabin can join in any slot" {
     }
 
     carousel.run(2 * movie.gap(1) + 1, edit viewers)
-    expect viewers.all(viewer => viewer.held.is_empty())
+    expect viewers.all(viewer => viewer.has_finished())
   }
 }
