@@ -8,7 +8,10 @@ pub data Airing { movie: Size, segment: Int }
 pub data Lineup { slot: Size, airings: List<Airing?> }
 
 data Duty { movie: Size, layer: Size }
-data Channel { duty: Duty? = none }
+
+// A channel that's taken from a movie goes on with its duty until the slot `booked_until`, for the
+// plans that already name it.
+data Channel { duty: Duty? = none, booked_until: Int = 0 }
 
 // - `slot`: the first slot that hasn't been lined up yet.
 // - `max_gap`: the most slots that may pass between two starts of a movie.
@@ -27,7 +30,15 @@ pub type Carousel {
   claim every channel in @channels { has_real_duty(channel, @timetables) }
   claim every movie, numbers in @layers { carry_layers(@channels, numbers, movie) }
   claim every plan in @issued {
-    every leg in plan.legs { is_kept(plan, leg, @channels, @timetables) }
+    every leg in plan.legs { is_kept(plan, leg, @slot, @channels, @timetables) }
+  }
+
+  // No plan is forgotten, no movie is recut, and no slot comes round again.
+  claim every method {
+    every plan in old @issued { @issued.has(plan) }
+  }
+  claim every method {
+    @timetables == old @timetables and @max_gap == old @max_gap and @slot >= old @slot
   }
 
 spec fn has_real_duty(channel: Channel, timetables: [Timetable]) -> Bool {
@@ -45,8 +56,18 @@ spec fn carry_layers(channels: [Channel], numbers: [Size], movie: Int) -> Bool {
   }
 }
 
-spec fn is_kept(plan: Plan, leg: Leg, channels: [Channel], timetables: [Timetable]) -> Bool {
+// The leg is over, or else its channel carries it and is booked until it ends.
+spec fn is_kept(
+  plan: Plan,
+  leg: Leg,
+  slot: Int,
+  channels: [Channel],
+  timetables: [Timetable],
+) -> Bool {
+  end = plan.start + leg.size()
+  if end <= slot { return true }
   leg.channel < channels.size
+    and channels[leg.channel].booked_until >= end
     and channels[leg.channel].duty is some(duty)
     and duty.movie == plan.movie
     and duty.movie < timetables.size
@@ -85,8 +106,28 @@ pub fn Carousel.issue(edit self, movie: Size) -> Plan {
   timetable = @timetables[movie]
   start = timetable.next_start(@layers[movie].size, @slot)
   plan = Plan { movie, start, legs: legs_from(start, timetable, @layers[movie]) }
+  book(edit @channels, plan)
   @issued = proof_only(@issued + [plan])
   plan
+}
+
+fn book(edit channels: [Channel], plan: Plan) {
+  require every leg in plan.legs { leg.channel < channels.size }
+  claim only_extends(old channels, channels)
+  claim every leg in plan.legs {
+    channels[leg.channel].booked_until >= plan.start + leg.size()
+  }
+
+  for leg in plan.legs {
+    edit channel = channels[leg.channel]
+    channel.booked_until = max(channel.booked_until, plan.start + leg.size())
+  }
+}
+
+spec fn only_extends(before: [Channel], after: [Channel]) -> Bool {
+  after.size == before.size and every number, was in before {
+    after[number].duty == was.duty and after[number].booked_until >= was.booked_until
+  }
 }
 
 // Returns the legs in the order that they play.
@@ -94,6 +135,11 @@ fn legs_from(start: Size, timetable: Timetable, channels: [Size]) -> List<Leg> {
   require 1 <= channels.size <= timetable.max_depth()
   require timetable.boundary(channels.size - 1, start) == 0
   claim every segment in 0..timetable.segment_count { is_covered(segment, result) }
+  claim every leg in result {
+    any layer, channel in channels {
+      channel == leg.channel and timetable.carries(layer, start, leg.first, leg.end)
+    }
+  }
 
   var legs = List<Leg>()
   for layer, channel in reverse channels {
@@ -140,4 +186,35 @@ spec fn delivers(lineup: Lineup, plan: Plan, leg: Leg) -> Bool {
 fn Carousel.airing_on(self, channel: Channel) -> Airing? {
   Duty { movie, layer } = try channel.duty
   Airing { movie, segment: try @timetables[movie].segment_at(layer, @slot) }
+}
+
+// Moves toward giving each movie its share of the channels. A movie loses a channel at once, but
+// another can't have it until its bookings have run out, so call this again in each slot.
+pub fn Carousel.reassign(edit self, shares: [Size]) {
+  require shares.size == @timetables.size
+  require every movie, share in shares { @timetables[movie].is_enough(share, @max_gap) }
+
+  for movie, share in shares { @layers[movie].truncate(share) }
+  for movie, share in shares {
+    while @layers[movie].size < share and @add_layer(movie) {}
+  }
+}
+
+// Returns false if there's no channel to spare yet.
+fn Carousel.add_layer(edit self, movie: Size) -> Bool {
+  require movie < @layers.size and @layers[movie].size < @timetables[movie].max_depth()
+
+  // A channel that still has this duty can be taken back even while it's booked.
+  duty = Duty { movie, layer: @layers[movie].size }
+  number = @channels.find_where(channel => channel.duty == duty)
+    else @channels.find_where(channel => @is_spare(channel))
+    else return false
+  @channels[number].duty = duty
+  @layers[movie].push(number)
+  true
+}
+
+fn Carousel.is_spare(self, channel: Channel) -> Bool {
+  is_in_use = channel.duty is some(duty) and duty.layer < @layers[duty.movie].size
+  not is_in_use and channel.booked_until <= @slot
 }

@@ -63,3 +63,59 @@ test "a cabin can join in any slot" {
     expect viewers.all(viewer => viewer.has_finished())
   }
 }
+
+fn Carousel.depths(self) -> List<Size> { @layers.map(numbers => numbers.size) }
+
+test "a channel changes hands only when the last plan is done with it" {
+  var carousel = new([timetable.new(8), timetable.new(8)], [2, 1], 3, max_gap: 8)
+  _ = carousel.next_lineup()
+
+  // This cabin listens to channel 1 in slots 4 to 7.
+  var viewers: List<Viewer> = [carousel.admit(0)]
+  while carousel.slot < 8 {
+    carousel.reassign([1, 2])
+    expect carousel.depths() == [1, 1]
+    carousel.run(1, edit viewers)
+  }
+
+  carousel.reassign([1, 2])
+  expect carousel.layers == [[0], [2, 1]]
+}
+
+test "a movie can take back a channel that's still booked" {
+  var carousel = new([timetable.new(8), timetable.new(8)], [2, 1], 3, max_gap: 8)
+  _ = carousel.next_lineup()
+  _ = carousel.issue(0)
+  carousel.reassign([1, 2])
+  carousel.reassign([2, 1])
+  expect carousel.layers == [[0, 1], [2]]
+}
+
+type Movie = Int where 0 <= it < 3
+type Step = join(Movie) | favor(Movie) | pass(u8)
+
+test "plans outlast any reassignment, and each movie gets its share in the end" (steps: [Step]) {
+  splits: List<List<Size>> = [[5, 1, 1], [1, 4, 2], [2, 1, 4]]
+  var shares = splits[0], viewers = List<Viewer>()
+  var carousel =
+    new([timetable.new(13), timetable.new(16), timetable.new(7)], shares, 7, max_gap: 16)
+  for step in steps {
+    match step {
+      :join(movie) => viewers.push(carousel.admit(movie))
+      :favor(movie) => shares = splits[movie]
+      :pass(slots) => carousel.run(slots % 8, edit viewers)
+    }
+
+    carousel.reassign(shares)
+  }
+
+  // New cabins keep coming, and mustn't hold a channel back.
+  for _ in 0..32 {
+    for movie in 0..3 { _ = carousel.issue(movie) }
+    carousel.run(1, edit viewers)
+    carousel.reassign(shares)
+  }
+
+  expect carousel.depths() == shares
+  expect viewers.all(viewer => viewer.has_finished())
+}
