@@ -14,9 +14,18 @@ The token shows that the sender's address isn't forged. Send 0 at first. A reque
 | Kind | Request | Further fields | Reply |
 |-|-|-|-|
 | 0x01 | ask for a listing | movie (2), counting from 0 in order of title | listing |
+| 0x02 | ask for a plan | title | plan |
 
 | Kind | Reply | Further fields |
 |-|-|-|
 | 0x80 | token | token (8) |
-| 0x81 | listing | number of movies (2), bytes in this one (8), title |
+| 0x81 | listing | number of movies (2), bytes in this one (8), its channels (1), its longest wait in ms (4), title |
+| 0x82 | plan | run (4), movie (2), start slot (8), slot length in ms (4), wait in ms (4), buffer in bytes (8), and then for each leg: channel (2), first segment (4), number of segments (4) |
 | 0xfe | refused | reason (1): 1 for no such movie |
+
+## Following a plan
+Time is cut into numbered slots, and a movie into segments that each play for one slot. From the start slot on, listen to all the legs at once. A leg's channel carries its first segment in the start slot, and its next one in each slot after that. Once a leg is over, its channel may go to another movie.
+
+Segment 0 plays in the slot after the start slot, which begins when the wait is up. Each later segment plays one slot after the one before it. The buffer holds the segments that are arriving, waiting or playing.
+
+The run is a random number that changes when the server restarts. A plan is good only for its own run.

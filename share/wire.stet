@@ -10,8 +10,10 @@ const checksum_size = 4
 
 table Kind    | code: u8 {
   ask_listing | 0x01
+  ask_plan    | 0x02
   token       | 0x80
   listing     | 0x81
+  plan        | 0x82
   refused     | 0xfe
 }
 
@@ -19,10 +21,23 @@ table Kind    | code: u8 {
 pub data Request { id: u32, token: u64, question: Question }
 pub data Reply { id: u32, answer: Answer }
 
-pub type Question = listing(movie: u16)
-pub type Answer = token(u64) | listing(Listing) | refused(Refusal)
+pub type Question = listing(movie: u16) | plan(title: Text)
+pub type Answer = token(u64) | listing(Listing) | plan(Ticket) | refused(Refusal)
 
-pub data Listing { movie_count: u16, size: u64, title: Text }
+pub data Listing { movie_count: u16, size: u64, channels: u8, longest_wait_ms: u32, title: Text }
+
+// A listening plan, with all that a cabin needs to follow it.
+pub data Ticket {
+  run: u32,
+  movie: u16,
+  start_slot: u64,
+  slot_ms: u32,
+  wait_ms: u32,
+  buffer_bytes: u64,
+  legs: List<Leg>,
+}
+
+pub data Leg { channel: u16, first_segment: u32, segment_count: u32 }
 
 pub table Refusal | code: u8 | message: Str {
   no_such_movie   | 1        | "there's no such movie"
@@ -39,6 +54,10 @@ pub fn Request.encode(self) -> List<u8> {
     :listing(movie) => {
       body.put_be16(movie)
       :ask_listing
+    }
+    :plan(title) => {
+      body.extend(title)
+      :ask_plan
     }
   }
 
@@ -57,6 +76,7 @@ fn read_request(kind: Kind, edit fields: Cursor) -> Request {
   token = fields.be64()
   question: Question = match kind {
     :ask_listing => :listing(fields.be16())
+    :ask_plan => :plan(read_title(edit fields))
     else => fail Malformed {}
   }
 
@@ -74,6 +94,10 @@ pub fn Reply.encode(self) -> List<u8> {
     :listing(listing) => {
       put_listing(edit body, listing)
       :listing
+    }
+    :plan(ticket) => {
+      put_ticket(edit body, ticket)
+      :plan
     }
     :refused(refusal) => {
       body.push(refusal.code)
@@ -96,6 +120,7 @@ fn read_reply(kind: Kind, edit fields: Cursor) -> Reply {
   answer: Answer = match kind {
     :token => :token(fields.be64())
     :listing => :listing(read_listing(edit fields))
+    :plan => :plan(read_ticket(edit fields))
     :refused => :refused(read_refusal(edit fields))
     else => fail Malformed {}
   }
@@ -106,11 +131,58 @@ fn read_reply(kind: Kind, edit fields: Cursor) -> Reply {
 fn put_listing(edit body: List<u8>, listing: Listing) {
   body.put_be16(listing.movie_count)
   body.put_be64(listing.size)
+  body.push(listing.channels)
+  body.put_be32(listing.longest_wait_ms)
   body.extend(listing.title)
 }
 
 fn read_listing(edit fields: Cursor) -> Listing {
-  Listing { movie_count: fields.be16(), size: fields.be64(), title: read_title(edit fields) }
+  Listing {
+    movie_count: fields.be16(),
+    size: fields.be64(),
+    channels: fields.u8(),
+    longest_wait_ms: fields.be32(),
+    title: read_title(edit fields),
+  }
+}
+
+fn put_ticket(edit body: List<u8>, ticket: Ticket) {
+  body.put_be32(ticket.run)
+  body.put_be16(ticket.movie)
+  body.put_be64(ticket.start_slot)
+  body.put_be32(ticket.slot_ms)
+  body.put_be32(ticket.wait_ms)
+  body.put_be64(ticket.buffer_bytes)
+  for leg in ticket.legs {
+    body.put_be16(leg.channel)
+    body.put_be32(leg.first_segment)
+    body.put_be32(leg.segment_count)
+  }
+}
+
+fn read_ticket(edit fields: Cursor) -> Ticket {
+  Ticket {
+    run: fields.be32(),
+    movie: fields.be16(),
+    start_slot: fields.be64(),
+    slot_ms: fields.be32(),
+    wait_ms: fields.be32(),
+    buffer_bytes: fields.be64(),
+    legs: read_legs(edit fields),
+  }
+}
+
+fn read_legs(edit fields: Cursor) -> List<Leg> {
+  var legs = List<Leg>()
+  while not fields.is_at_end() {
+    legs.push(Leg {
+      channel: fields.be16(),
+      first_segment: fields.be32(),
+      segment_count: fields.be32(),
+    })
+  }
+
+  legs
 }
 
 // A title runs to the end of the fields.

@@ -1,17 +1,19 @@
 // The front desk, which answers each request with one datagram.
 import net
+import shared_state
 import tasks
-import /share/wire { Answer, Listing, Reply, Request }
+import /share/wire { Answer, Listing, Reply, Request, Ticket }
 import ./library { Movie }
+import ./station { Settings, Shared }
 import ./tokens { Tokens }
 
-type Desk { movies: [Movie], tokens: Tokens }
+type Desk { movies: [Movie], settings: Settings, tokens: Tokens }
 
 data Datagram { sender: net.Peer, bytes: List<u8> }
 
 // Returns once it's canceled, or if the socket fails.
-pub fn serve(socket: net.Socket, movies: [Movie]) {
-  desk = Desk { movies, tokens: tokens.new() }
+pub fn serve(socket: net.Socket, movies: [Movie], settings: Settings) {
+  desk = Desk { movies, settings, tokens: tokens.new() }
   tasks.workers<Datagram>(
     limits: tasks.request_limits,
     () => next_datagram(socket),
@@ -45,10 +47,36 @@ fn Desk.answer(self, sender: net.Peer, request: Request, now: MonotonicTime) -> 
 
   match request.question {
     :listing(movie) => @listing(movie)
+    :plan(title) => @plan(title, now)
   }
 }
 
 fn Desk.listing(self, number: Size) -> Answer {
   movie = @movies.get(number) else return :refused(:no_such_movie)
-  :listing(Listing { movie_count: u16(@movies.size), size: u64(movie.size), title: movie.title })
+  shared_state.read(Shared, state => :listing(Listing {
+    movie_count: u16(@movies.size),
+    size: u64(movie.size),
+    channels: u8(state.channels_of(number)),
+    longest_wait_ms: u32(state.longest_wait(number).ms()),
+    title: movie.title,
+  }))
+}
+
+fn Desk.plan(self, title: Str, now: MonotonicTime) -> Answer {
+  number = @movies.find_where(movie => movie.title == title) else return :refused(:no_such_movie)
+  movie = @movies[number]
+  (plan, wait) = shared_state.change(Shared, (state, _) => state.admit(number, now))
+  :plan(Ticket {
+    run: @settings.run,
+    movie: u16(plan.movie),
+    start_slot: u64(plan.start),
+    slot_ms: u32(@settings.slot_length.ms()),
+    wait_ms: u32(wait.round_up(1ms).ms()),
+    buffer_bytes: u64(min(plan.buffer_segments() * movie.segment_size, movie.size)),
+    legs: plan.legs.map(leg => wire.Leg {
+      channel: u16(leg.channel),
+      first_segment: u32(leg.first),
+      segment_count: u32(leg.size()),
+    }),
+  })
 }

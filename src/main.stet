@@ -6,29 +6,46 @@ import cli
 import io
 import net
 import serving
+import shared_state
 import tasks
 import ./desk
-import ./library
+import ./library { Movie, SegmentSize }
+import ./station { ChannelCount, MaxWait, Settings, Shared, SlotLength }
+import ./transmitter
 
+// Repeats the movies in a folder on a fixed number of channels.
 data Options is cli.Cli {
-  listen: net.Address,  // where the box and the cabins call
-  movies: cli.File,     // the folder that holds the movies, one in each file
+  listen: net.Address,                   // where the box and the cabins call
+  movies: cli.File,                      // the folder that holds the movies, one in each file
+  channels: ChannelCount = 32,           // how many channels there are for all the movies
+  slot: SlotLength = 1s,                 // how long one segment plays
+  segment_bytes: SegmentSize = 500_000,  // how many bytes of a movie play in one slot
+  max_wait: MaxWait = 10m,               // the longest that any cabin may have to wait
 }
 
 // The exit code is 2 for a bad option, and 1 for any other failure.
 fn main() -> u8 {
   options = cli.read<Options>("carousel")
-  movies = library.open(options.movies.path())
+  movies = library.open(options.movies.path(), options.segment_bytes)
+  settings = Settings {
+    run: u32(Random.below(1 << 32)),
+    channel_count: options.channels,
+    slot_length: options.slot,
+    max_wait: options.max_wait,
+  }
 
-  _serving = serving.begin()
-  socket = net.listen_udp(options.listen.host, options.listen.port)
-  Console.line("listening on {options.listen}")
-  was_told_to_stop = tasks.cancel_when(
-    () => {
-      desk.serve(socket, movies)
-      tasks.is_canceled()
-    },
-    () => { _ = Signal.wait_for_term() },
-  )
-  if was_told_to_stop { 0 } else { io.report(1, "carousel: the socket failed") }
+  with Shared = shared_state.new(station.new(movies, settings, Clock.monotonic())) {
+    _serving = serving.begin()
+    socket = net.listen_udp(options.listen.host, options.listen.port)
+    Console.line("listening on {options.listen}")
+    was_told_to_stop =
+      tasks.cancel_when(() => serve(socket, movies, settings), () => { _ = Signal.wait_for_term() })
+    if was_told_to_stop { 0 } else { io.report(1, "carousel: the socket failed") }
+  }
+}
+
+// Returns true if it was canceled, and false if the socket failed.
+fn serve(socket: net.Socket, movies: [Movie], settings: Settings) -> Bool {
+  tasks.cancel_when(() => desk.serve(socket, movies, settings), () => transmitter.run(settings))
+  tasks.is_canceled()
 }

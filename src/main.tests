@@ -1,7 +1,7 @@
 // These tests run the real main on a simulated network, disk and clock.
 import random
 import server/scenarios { checkpoint, run_command, send_sigterm, udp_connect_to, wait, write_bytes }
-import /share/wire { Answer, Question, Request }
+import /share/wire { Answer, Question, Request, Ticket }
 
 with scenarios
 
@@ -13,10 +13,13 @@ fn film(seed: u64, size: Size) -> List<u8> {
 const jaws = film(1, 1550)
 const titanic = film(2, 3200)
 
+// Jaws has 16 segments and Titanic has 32. They need one channel and two, so two are spare.
+const options = "--listen 127.0.0.1:8090 --segment-bytes 100 --channels 5 --max-wait 18s"
+
 fn with_server(scenario: fn()) {
   scenarios.run(
     main,
-    settings: ["--listen", "127.0.0.1:8090", "--movies", "movies"],
+    settings: "{options} --movies movies".words().list(),
     files: [
       ("movies/jaws", jaws),
       ("movies/titanic", titanic),
@@ -47,6 +50,11 @@ fn token_of(client: Str) -> u64 {
 
 fn ask(client: Str, question: Question) -> Answer { ask_with(token_of(client), client, question) }
 
+fn plan_for(client: Str, title: Str) -> Ticket {
+  :plan(ticket) = ask(client, :plan(title)) else panic("no plan")
+  ticket
+}
+
 test "the movies are listed in order of title" {
   with_server(() => {
     expect ask("cabin", :listing(0)) is :listing(first) and first.title == "jaws"
@@ -55,6 +63,51 @@ test "the movies are listed in order of title" {
       and second.size == 3200
       and second.movie_count == 2
     expect ask("cabin", :listing(2)) == :refused(:no_such_movie)
+  })
+}
+
+test "a cabin is told its plan, its wait and its buffer" {
+  with_server(() => {
+    expect ask("cabin", :listing(1)) is :listing(listing)
+      and listing.channels == 3
+      and listing.longest_wait_ms == 10_000
+
+    // Slot 0 went on the air a second after the server started, so slot 18 is on it now.
+    wait(19s)
+    ticket = plan_for("cabin", "titanic")
+    expect ticket.movie == 1 and ticket.start_slot == 24 and ticket.slot_ms == 1000
+    expect 6000 < ticket.wait_ms <= 7000 and ticket.buffer_bytes == 1800
+    expect ticket.legs == [
+      wire.Leg { channel: 4, first_segment: 0, segment_count: 8 },
+      wire.Leg { channel: 3, first_segment: 8, segment_count: 16 },
+      wire.Leg { channel: 2, first_segment: 24, segment_count: 8 },
+    ]
+    expect ask("cabin", :plan("speed 2")) == :refused(:no_such_movie)
+  })
+}
+
+test "the server won't start unless it can keep to the longest wait" {
+  scenarios.run(main, autostart: false, files: [("movies/titanic", titanic)], () => {
+    (limits, reason) = each(
+      ("--channels 2 --max-wait 10s", "need 3 channels"),
+      ("--max-wait 2999ms", "needs a --max-wait of at least 3s"),
+      ("--max-wait 1ms", "needs a --max-wait of at least 3s"),
+    )
+    ended = run_command("--listen 127.0.0.1:8090 --movies movies --segment-bytes 100 {limits}")
+    expect ended.exit_code == 1 and ended.stderr.contains(reason)
+  })
+}
+
+test "an option that's out of range is refused" {
+  scenarios.run(main, autostart: false, () => {
+    bad = each(
+      "--channels 1025",
+      "--slot 0s",
+      "--slot 10500us",
+      "--segment-bytes 0",
+      "--max-wait 25h",
+    )
+    expect run_command("--listen 127.0.0.1:8090 --movies movies {bad}").exit_code == 2
   })
 }
 

@@ -52,6 +52,8 @@ pub fn Timetable.gap(self, depth: Int) -> Int {
   @gaps[depth - 1]
 }
 
+pub fn Timetable.shortest_gap(self) -> Int { @gap(@max_depth()) }
+
 pub fn Timetable.is_enough(self, depth: Int, max_gap: Int) -> Bool {
   1 <= depth <= @max_depth() and @gap(depth) <= max_gap
 }

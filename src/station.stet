@@ -1,0 +1,89 @@
+// The state that the desk and the transmitter share. It ties the carousel's slots to the clock.
+import error
+import shared_state { SharedState }
+import ./carousel { Carousel, Lineup }
+import ./library { Movie }
+import ./plan { Plan }
+import ./shares
+import ./timetable { Timetable }
+
+// A slot is lined up while the one before it is on the air, so a new plan can't start in either of
+// those. That also gives the cabin at least a whole slot to tune in.
+const lead_slots = 2
+
+pub type ChannelCount = Int where 1 <= it <= 1024
+
+pub type SlotLength = Duration
+  where 10ms <= it <= 1m and it == it.round_down(1ms), "must be whole milliseconds, from 10ms to 1m"
+
+pub type MaxWait = Duration where 0s < it <= 24h
+
+// Slots are counted afresh each time that the server starts, so `run` is a random number that tells
+// one start from another.
+pub data Settings {
+  run: u32,
+  channel_count: ChannelCount,
+  slot_length: SlotLength,
+  max_wait: MaxWait,
+}
+
+pub shared port Shared = SharedState<Station>
+
+pub type Station {
+  pub readonly settings: Settings,
+  pub readonly carousel: Carousel,
+  slot_began: MonotonicTime,
+}
+  claim (@carousel.max_gap + lead_slots) * @settings.slot_length.micros()
+    <= @settings.max_wait.micros()
+
+// Fails unless there are enough channels to keep every movie's wait within the limit.
+pub fn new(movies: [Movie], settings: Settings, now: MonotonicTime) -> Station {
+  max_gap = settings.max_wait / settings.slot_length - lead_slots
+  timetables = movies.map(movie => timetable.new(movie.segment_count))
+  var least_shares = List<Size>()
+  for number, movie in movies {
+    least_shares.push(shares.least(timetables[number], max_gap) else {
+      shortest = settings.slot_length * (timetables[number].shortest_gap() + lead_slots)
+      fail error.other("{movie.title} needs a --max-wait of at least {shortest}")
+    })
+  }
+
+  needed = least_shares.sum()
+  if needed > settings.channel_count {
+    fail error.other("these movies need {needed} channels, or a longer --max-wait")
+  }
+
+  no_viewers = List.filled(movies.size, Size(0))
+  first_shares = shares.divide(timetables, least_shares, no_viewers, settings.channel_count)
+  Station {
+    settings,
+    carousel: carousel.new(timetables, first_shares, settings.channel_count, max_gap),
+    slot_began: now,
+  }
+}
+
+// Notes that a slot has gone on the air, and returns the lineup of the one after it.
+pub fn Station.begin_slot(edit self, now: MonotonicTime) -> Lineup {
+  @slot_began = now
+  @carousel.next_lineup()
+}
+
+// Returns a plan, and the time until the movie begins to play.
+pub fn Station.admit(edit self, movie: Size, now: MonotonicTime) -> (Plan, Duration) {
+  require movie < @carousel.timetables.size
+  claim 0s < result.1 <= @settings.max_wait
+
+  plan = @carousel.issue(movie)
+  slots = plan.play_slot(0) - @carousel.slot + lead_slots
+
+  // A slot that overruns puts off all the later ones.
+  elapsed = (now - @slot_began).clamp(0s, @settings.slot_length)
+  (plan, @settings.slot_length * slots - elapsed)
+}
+
+pub fn Station.channels_of(self, movie: Size) -> Size { @carousel.layers[movie].size }
+
+pub fn Station.longest_wait(self, movie: Size) -> Duration {
+  @settings.slot_length * (@carousel.timetables[movie].gap(@channels_of(movie)) + lead_slots)
+}
