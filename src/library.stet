@@ -1,30 +1,32 @@
 // The movies on disk. The server treats each one as plain bytes, which play at a constant rate.
+import crc
 import error
 import io
 import ./timetable { SegmentCount }
 
 pub type SegmentSize = Int where 1 <= it <= 16 << 20
 
-// Only the last segment may be shorter than `segment_size`.
+// Only the last segment may be shorter than `segment_size`. The file stays open, so renaming or
+// removing it doesn't disturb anyone who's watching.
 pub type Movie {
   pub readonly title: Text,
   pub readonly size: Size,
   pub readonly segment_size: SegmentSize,
   pub readonly segment_count: SegmentCount,
+  file: io.File,
+  checksums: List<u32>,
 }
 
-// Returns the folder's files in order of name, apart from hidden ones.
+// Only this module can make one, so a segment can't be sent without having been checked.
+pub type Segment { pub readonly bytes: List<u8>, pub readonly checksum: u32 }
+
+// Returns the folder's files in order of name, apart from hidden ones. It reads them all through.
 pub fn open(folder: Path, segment_size: SegmentSize) -> List<Movie> {
   var movies = List<Movie>()
   for title in io.list_names(folder) {
     if title.starts_with(".") { continue }
     file = io.open("{folder}/{title}")
-    if file.stat().kind is not :file { continue }
-    size = file.size()
-    if size == 0 { fail error.other("the movie {title} is empty") }
-    segment_count = SegmentCount.of(size.ceil_div(segment_size))
-      else fail error.other("the movie {title} needs a larger --segment-bytes")
-    movies.push(Movie { title, size, segment_size, segment_count })
+    if file.stat().kind is :file { movies.push(scan(title, file, segment_size)) }
   }
 
   if movies.is_empty() {
@@ -32,4 +34,34 @@ pub fn open(folder: Path, segment_size: SegmentSize) -> List<Movie> {
   }
 
   movies
+}
+
+fn scan(title: Str, take file: io.File, segment_size: SegmentSize) -> Movie {
+  size = file.size()
+  if size == 0 { fail error.other("the movie {title} is empty") }
+  segment_count = SegmentCount.of(size.ceil_div(segment_size))
+    else fail error.other("the movie {title} needs a larger --segment-bytes")
+
+  var movie = Movie { title, size, segment_size, segment_count, file, checksums: [] }
+  for number in 0..segment_count {
+    movie.checksums.push(crc.crc32(0, movie.read_unchecked(number)))
+  }
+
+  movie
+}
+
+// Fails if the segment isn't as it was when the server started.
+pub fn Movie.read_segment(self, number: Int) -> Segment {
+  require 0 <= number < @segment_count
+
+  bytes = @read_unchecked(number)
+  checksum = @checksums[number]
+  if crc.crc32(0, bytes) != checksum { fail error.other("segment {number} of {@title} is damaged") }
+  Segment { bytes, checksum }
+}
+
+fn Movie.read_unchecked(self, number: Int) -> List<u8> {
+  at = number * @segment_size
+  @file.read_exact(at, min(@segment_size, @size - at))
+    else fail error.other("the movie {@title} has been cut short")
 }
