@@ -15,13 +15,17 @@ The token shows that the sender's address isn't forged. Send 0 at first. A reque
 |-|-|-|-|
 | 0x01 | ask for a listing | movie (2), counting from 0 in order of title | listing |
 | 0x02 | ask for a plan | title | plan |
+| 0x03 | subscribe to all the channels, or renew that | | subscribed |
+| 0x04 | unsubscribe | | unsubscribed |
 
 | Kind | Reply | Further fields |
 |-|-|-|
 | 0x80 | token | token (8) |
 | 0x81 | listing | number of movies (2), bytes in this one (8), its channels (1), its longest wait in ms (4), title |
 | 0x82 | plan | run (4), movie (2), start slot (8), slot length in ms (4), wait in ms (4), buffer in bytes (8), and then for each leg: channel (2), first segment (4), number of segments (4) |
-| 0xfe | refused | reason (1): 1 for no such movie |
+| 0x83 | subscribed | run (4), number of channels (2), ms until the subscription lapses (4) |
+| 0x84 | unsubscribed | |
+| 0xfe | refused | reason (1): 1 for no such movie, 2 if the sender isn't the box, 3 if there are four subscriptions already |
 
 ## Following a plan
 Time is cut into numbered slots, and a movie into segments that each play for one slot. From the start slot on, listen to all the legs at once. A leg's channel carries its first segment in the start slot, and its next one in each slot after that. Once a leg is over, its channel may go to another movie.

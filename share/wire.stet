@@ -8,21 +8,32 @@ pub const max_datagram_size = 1452
 const magic = "CM"
 const checksum_size = 4
 
-table Kind    | code: u8 {
-  ask_listing | 0x01
-  ask_plan    | 0x02
-  token       | 0x80
-  listing     | 0x81
-  plan        | 0x82
-  refused     | 0xfe
+table Kind     | code: u8 {
+  ask_listing  | 0x01
+  ask_plan     | 0x02
+  subscribe    | 0x03
+  unsubscribe  | 0x04
+  token        | 0x80
+  listing      | 0x81
+  plan         | 0x82
+  subscribed   | 0x83
+  unsubscribed | 0x84
+  refused      | 0xfe
 }
 
 // A reply repeats its request's id, which the client chooses.
 pub data Request { id: u32, token: u64, question: Question }
 pub data Reply { id: u32, answer: Answer }
 
-pub type Question = listing(movie: u16) | plan(title: Text)
-pub type Answer = token(u64) | listing(Listing) | plan(Ticket) | refused(Refusal)
+pub type Question = listing(movie: u16) | plan(title: Text) | subscribe | unsubscribe
+
+pub type Answer =
+  | token(u64)
+  | listing(Listing)
+  | plan(Ticket)
+  | subscribed(Lease)
+  | unsubscribed
+  | refused(Refusal)
 
 pub data Listing { movie_count: u16, size: u64, channels: u8, longest_wait_ms: u32, title: Text }
 
@@ -39,8 +50,12 @@ pub data Ticket {
 
 pub data Leg { channel: u16, first_segment: u32, segment_count: u32 }
 
+pub data Lease { run: u32, channel_count: u16, duration_ms: u32 }
+
 pub table Refusal | code: u8 | message: Str {
   no_such_movie   | 1        | "there's no such movie"
+  not_the_box     | 2        | "only the distribution box may subscribe"
+  too_many_boxes  | 3        | "there are too many subscriptions"
 }
 
 // The datagram is damaged, or isn't of the kind that was expected.
@@ -59,6 +74,8 @@ pub fn Request.encode(self) -> List<u8> {
       body.extend(title)
       :ask_plan
     }
+    :subscribe => :subscribe
+    :unsubscribe => :unsubscribe
   }
 
   seal(kind, body)
@@ -77,6 +94,8 @@ fn read_request(kind: Kind, edit fields: Cursor) -> Request {
   question: Question = match kind {
     :ask_listing => :listing(fields.be16())
     :ask_plan => :plan(read_title(edit fields))
+    :subscribe => :subscribe
+    :unsubscribe => :unsubscribe
     else => fail Malformed {}
   }
 
@@ -99,6 +118,11 @@ pub fn Reply.encode(self) -> List<u8> {
       put_ticket(edit body, ticket)
       :plan
     }
+    :subscribed(lease) => {
+      put_lease(edit body, lease)
+      :subscribed
+    }
+    :unsubscribed => :unsubscribed
     :refused(refusal) => {
       body.push(refusal.code)
       :refused
@@ -121,6 +145,8 @@ fn read_reply(kind: Kind, edit fields: Cursor) -> Reply {
     :token => :token(fields.be64())
     :listing => :listing(read_listing(edit fields))
     :plan => :plan(read_ticket(edit fields))
+    :subscribed => :subscribed(read_lease(edit fields))
+    :unsubscribed => :unsubscribed
     :refused => :refused(read_refusal(edit fields))
     else => fail Malformed {}
   }
@@ -183,6 +209,16 @@ fn read_legs(edit fields: Cursor) -> List<Leg> {
   }
 
   legs
+}
+
+fn put_lease(edit body: List<u8>, lease: Lease) {
+  body.put_be32(lease.run)
+  body.put_be16(lease.channel_count)
+  body.put_be32(lease.duration_ms)
+}
+
+fn read_lease(edit fields: Cursor) -> Lease {
+  Lease { run: fields.be32(), channel_count: fields.be16(), duration_ms: fields.be32() }
 }
 
 // A title runs to the end of the fields.

@@ -1,10 +1,12 @@
 // The front desk, which answers each request with one datagram.
+import addr
 import net
 import shared_state
 import tasks
-import /share/wire { Answer, Listing, Reply, Request, Ticket }
+import /share/wire { Answer, Lease, Listing, Reply, Request, Ticket }
 import ./library { Movie }
 import ./station { Settings, Shared }
+import ./subscriptions
 import ./tokens { Tokens }
 
 type Desk { movies: [Movie], settings: Settings, tokens: Tokens }
@@ -48,6 +50,11 @@ fn Desk.answer(self, sender: net.Peer, request: Request, now: MonotonicTime) -> 
   match request.question {
     :listing(movie) => @listing(movie)
     :plan(title) => @plan(title, now)
+    :subscribe => @subscribe(sender, endpoint.address, now)
+    :unsubscribe => {
+      shared_state.change(Shared, (state, _) => state.subscriptions.remove(sender))
+      :unsubscribed
+    }
   }
 }
 
@@ -78,5 +85,16 @@ fn Desk.plan(self, title: Str, now: MonotonicTime) -> Answer {
       first_segment: u32(leg.first),
       segment_count: u32(leg.size()),
     }),
+  })
+}
+
+fn Desk.subscribe(self, sender: net.Peer, address: addr.Addr, now: MonotonicTime) -> Answer {
+  if address.unmapped() != @settings.box.unmapped() { return :refused(:not_the_box) }
+  has_room = shared_state.change(Shared, (state, _) => state.subscriptions.add(sender, now))
+  if not has_room { return :refused(:too_many_boxes) }
+  :subscribed(Lease {
+    run: @settings.run,
+    channel_count: u16(@settings.channel_count),
+    duration_ms: u32(subscriptions.lease.ms()),
   })
 }

@@ -2,6 +2,7 @@
 //
 // A UDP server that repeats each movie's segments on a few channels, so that any number of cabins
 // can start watching after a short wait.
+import addr
 import cli
 import io
 import net
@@ -13,10 +14,13 @@ import ./library { Movie, SegmentSize }
 import ./station { ChannelCount, MaxWait, Settings, Shared, SlotLength }
 import ./transmitter
 
+const loopback: addr.Addr = :v4(0x7f00_0001)
+
 // Repeats the movies in a folder on a fixed number of channels.
 data Options is cli.Cli {
   listen: net.Address,                   // where the box and the cabins call
   movies: cli.File,                      // the folder that holds the movies, one in each file
+  box: addr.Addr = loopback,             // the distribution box's IP address, if it isn't 127.0.0.1
   channels: ChannelCount = 32,           // how many channels there are for all the movies
   slot: SlotLength = 1s,                 // how long one segment plays
   segment_bytes: SegmentSize = 500_000,  // how many bytes of a movie play in one slot
@@ -29,6 +33,7 @@ fn main() -> u8 {
   movies = library.open(options.movies.path(), options.segment_bytes)
   settings = Settings {
     run: u32(Random.below(1 << 32)),
+    box: options.box,
     channel_count: options.channels,
     slot_length: options.slot,
     max_wait: options.max_wait,

@@ -1,5 +1,6 @@
 // These tests run the real main on a simulated network, disk and clock.
 import random
+import tasks
 import server/scenarios { checkpoint, run_command, send_sigterm, udp_connect_to, wait, write_bytes }
 import /share/wire { Answer, Question, Request, Ticket }
 
@@ -16,10 +17,10 @@ const titanic = film(2, 3200)
 // Jaws has 16 segments and Titanic has 32. They need one channel and two, so two are spare.
 const options = "--listen 127.0.0.1:8090 --segment-bytes 100 --channels 5 --max-wait 18s"
 
-fn with_server(scenario: fn()) {
+fn with_server(more_options: Str = "", scenario: fn()) {
   scenarios.run(
     main,
-    settings: "{options} --movies movies".words().list(),
+    settings: "{options} --movies movies {more_options}".words().list(),
     files: [
       ("movies/jaws", jaws),
       ("movies/titanic", titanic),
@@ -108,6 +109,32 @@ test "an option that's out of range is refused" {
       "--max-wait 25h",
     )
     expect run_command("--listen 127.0.0.1:8090 --movies movies {bad}").exit_code == 2
+  })
+}
+
+test "only the box's address may subscribe" {
+  with_server("--box 10.1.2.3", () => {
+    expect ask("cabin", :subscribe) == :refused(:not_the_box)
+    expect ask("cabin", :plan("jaws")) is :plan(_)
+  })
+}
+
+test "of many who subscribe at once, four get in" {
+  with_server(() => {
+    answers = simulate(only: [], () => tasks.map_index(6, box => ask("box-{box}", :subscribe)))
+    expect answers.count(answer => answer is :subscribed(lease) and lease.channel_count == 5) == 4
+    expect answers.count(answer => answer == :refused(:too_many_boxes)) == 2
+  })
+}
+
+test "a subscription's place is freed when it's ended, or when it lapses" {
+  with_server(() => {
+    for box in ["a", "b", "c", "d", "a"] { expect ask(box, :subscribe) is :subscribed(_) }
+    expect ask("e", :subscribe) == :refused(:too_many_boxes)
+    expect ask("a", :unsubscribe) == :unsubscribed
+    expect ask("e", :subscribe) is :subscribed(_)
+    wait(30s)
+    expect ask("f", :subscribe) is :subscribed(_)
   })
 }
 

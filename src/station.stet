@@ -1,11 +1,13 @@
 // The state that the desk and the transmitter share. It ties the carousel's slots to the clock.
+import addr
 import error
 import shared_state { SharedState }
 import ./carousel { Carousel, Lineup }
 import ./library { Movie }
 import ./plan { Plan }
 import ./shares
-import ./timetable { Timetable }
+import ./subscriptions { Subscriptions }
+import ./timetable
 
 // A slot is lined up while the one before it is on the air, so a new plan can't start in either of
 // those. That also gives the cabin at least a whole slot to tune in.
@@ -22,6 +24,7 @@ pub type MaxWait = Duration where 0s < it <= 24h
 // one start from another.
 pub data Settings {
   run: u32,
+  box: addr.Addr,
   channel_count: ChannelCount,
   slot_length: SlotLength,
   max_wait: MaxWait,
@@ -32,6 +35,7 @@ pub shared port Shared = SharedState<Station>
 pub type Station {
   pub readonly settings: Settings,
   pub readonly carousel: Carousel,
+  pub subscriptions: Subscriptions,
   slot_began: MonotonicTime,
 }
   claim (@carousel.max_gap + lead_slots) * @settings.slot_length.micros()
@@ -59,6 +63,7 @@ pub fn new(movies: [Movie], settings: Settings, now: MonotonicTime) -> Station {
   Station {
     settings,
     carousel: carousel.new(timetables, first_shares, settings.channel_count, max_gap),
+    subscriptions: subscriptions.new(),
     slot_began: now,
   }
 }

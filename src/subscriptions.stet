@@ -1,0 +1,26 @@
+// Who is being sent the channels. A subscription lapses unless it's renewed, so that a box that has
+// gone away isn't flooded for ever.
+import net
+
+pub const lease = 30s
+
+// There's one box, but if it restarts, it calls from a new port before its old lease has lapsed.
+const max_subscribers = 4
+
+pub type Subscriptions { ends: Map<net.Peer, MonotonicTime> = Map() }
+
+pub fn new() -> Subscriptions { Subscriptions {} }
+
+// Begins a subscription or renews one. Returns false if there's no room for it.
+pub fn Subscriptions.add(edit self, caller: net.Peer, now: MonotonicTime) -> Bool {
+  @ends.retain((_, end) => now < end)
+  if @ends.size >= max_subscribers and not @ends.has(caller) { return false }
+  @ends[caller] = now + lease
+  true
+}
+
+pub fn Subscriptions.remove(edit self, caller: net.Peer) { @ends.swap_remove(caller) }
+
+pub fn Subscriptions.current(self, now: MonotonicTime) -> List<net.Peer> {
+  @ends.filter_map((caller, end) => if now < end { caller } else { none })
+}
