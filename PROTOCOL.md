@@ -27,6 +27,12 @@ The token shows that the sender's address isn't forged. Send 0 at first. A reque
 | 0x84 | unsubscribed | |
 | 0xfe | refused | reason (1): 1 for no such movie, 2 if the sender isn't the box, 3 if there are four subscriptions already |
 
+## Pieces
+A subscriber is sent every channel, at the address and port that it subscribed from. In each slot a channel carries one segment or nothing. A segment is sent in pieces of up to 1,400 bytes, which are spread over the first nine tenths of the slot. A piece's kind is 0x40, and its fields are:
+
+    run (4) | slot (8) | channel (2) | movie (2) | segment (4)
+    | bytes in the segment (4) | CRC-32 of the segment (4) | offset in the segment (4) | bytes
+
 ## Following a plan
 Time is cut into numbered slots, and a movie into segments that each play for one slot. From the start slot on, listen to all the legs at once. A leg's channel carries its first segment in the start slot, and its next one in each slot after that. Once a leg is over, its channel may go to another movie.
 

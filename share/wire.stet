@@ -4,6 +4,7 @@ import cursor { Cursor }
 
 // With its IP and UDP headers, a datagram of this size fits in an Ethernet frame.
 pub const max_datagram_size = 1452
+pub const max_piece_size = 1400
 
 const magic = "CM"
 const checksum_size = 4
@@ -13,6 +14,7 @@ table Kind     | code: u8 {
   ask_plan     | 0x02
   subscribe    | 0x03
   unsubscribe  | 0x04
+  piece        | 0x40
   token        | 0x80
   listing      | 0x81
   plan         | 0x82
@@ -56,6 +58,19 @@ pub table Refusal | code: u8 | message: Str {
   no_such_movie   | 1        | "there's no such movie"
   not_the_box     | 2        | "only the distribution box may subscribe"
   too_many_boxes  | 3        | "there are too many subscriptions"
+}
+
+// Part of a segment, which begins `offset` bytes into it.
+pub data Piece {
+  run: u32,
+  slot: u64,
+  channel: u16,
+  movie: u16,
+  segment: u32,
+  segment_size: u32,
+  segment_checksum: u32,
+  offset: u32,
+  bytes: List<u8>,
 }
 
 // The datagram is damaged, or isn't of the kind that was expected.
@@ -152,6 +167,40 @@ fn read_reply(kind: Kind, edit fields: Cursor) -> Reply {
   }
 
   Reply { id, answer }
+}
+
+pub fn Piece.encode(self) -> List<u8> {
+  var body = List<u8>()
+  body.put_be32(@run)
+  body.put_be64(@slot)
+  body.put_be16(@channel)
+  body.put_be16(@movie)
+  body.put_be32(@segment)
+  body.put_be32(@segment_size)
+  body.put_be32(@segment_checksum)
+  body.put_be32(@offset)
+  body.extend(@bytes)
+  seal(:piece, body)
+}
+
+pub fn decode_piece(datagram: [u8]) -> Piece? {
+  if checked_kind(datagram) != :piece { return none }
+  var fields = fields_of(datagram)
+  read_piece(edit fields) catch _ { none }
+}
+
+fn read_piece(edit fields: Cursor) -> Piece {
+  Piece {
+    run: fields.be32(),
+    slot: fields.be64(),
+    channel: fields.be16(),
+    movie: fields.be16(),
+    segment: fields.be32(),
+    segment_size: fields.be32(),
+    segment_checksum: fields.be32(),
+    offset: fields.be32(),
+    bytes: fields.bytes(fields.remaining()),
+  }
 }
 
 fn put_listing(edit body: List<u8>, listing: Listing) {

@@ -10,6 +10,13 @@ test "a reply reads back as it was written" (reply: Reply) {
   expect decode_request(reply.encode()) is none
 }
 
+test "a piece reads back as it was written" (piece: Piece) {
+  expect decode_piece(piece.encode()) == piece
+  expect decode_request(piece.encode()) is none
+  expect Piece { ..piece, bytes: List.filled(max_piece_size, u8(0)) }.encode().size
+    <= max_datagram_size
+}
+
 test "a datagram that's changed or cut short is dropped" (request: Request, flip: u8) {
   var datagram = request.encode()
   at = Sim.below(datagram.size)

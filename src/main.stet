@@ -51,6 +51,9 @@ fn main() -> u8 {
 
 // Returns true if it was canceled, and false if the socket failed.
 fn serve(socket: net.Socket, movies: [Movie], settings: Settings) -> Bool {
-  tasks.cancel_when(() => desk.serve(socket, movies, settings), () => transmitter.run(settings))
+  tasks.cancel_when(
+    () => desk.serve(socket, movies, settings),
+    () => transmitter.run(socket, movies, settings),
+  )
   tasks.is_canceled()
 }

@@ -1,8 +1,9 @@
 // These tests run the real main on a simulated network, disk and clock.
+import crc
 import random
 import tasks
 import server/scenarios { checkpoint, run_command, send_sigterm, udp_connect_to, wait, write_bytes }
-import /share/wire { Answer, Question, Request, Ticket }
+import /share/wire { Answer, Piece, Question, Request, Ticket }
 
 with scenarios
 
@@ -38,7 +39,8 @@ fn send(client: Str, bytes: [u8]) -> List<u8> {
 }
 
 fn ask_with(token: u64, client: Str, question: Question) -> Answer {
-  datagram = send(client, Request { id: 7, token, question }.encode())
+  var datagram = send(client, Request { id: 7, token, question }.encode())
+  while wire.decode_piece(datagram) is not none { datagram = send(client, []) }
   reply = wire.decode_reply(datagram) else panic("no reply")
   expect reply.id == 7
   reply.answer
@@ -135,6 +137,101 @@ test "a subscription's place is freed when it's ended, or when it lapses" {
     expect ask("e", :subscribe) is :subscribed(_)
     wait(30s)
     expect ask("f", :subscribe) is :subscribed(_)
+  })
+}
+
+data Heard { at_ms: Int, piece: Piece }
+
+// Returns the pieces that the box gets in that time. With a token, it subscribes every ten seconds.
+fn listen(box: Str, duration: Duration, renews_with: u64? = none) -> List<Heard> {
+  var heard = List<Heard>(), renews_at_ms = 0
+  end_ms = checkpoint().at + duration.ms()
+  while checkpoint().at < end_ms {
+    var request = List<u8>()
+    if renews_with is some(token) and checkpoint().at >= renews_at_ms {
+      request = Request { id: 1, token, question: :subscribe }.encode()
+      renews_at_ms = checkpoint().at + 10_000
+    }
+
+    datagram = write_bytes(box, request, Duration.from_ms(end_ms - checkpoint().at)).bytes()
+    if wire.decode_piece(datagram) is some(piece) {
+      heard.push(Heard { at_ms: checkpoint().at, piece })
+    }
+  }
+
+  heard
+}
+
+// Returns what a cabin plays if it follows its plan, and takes only segments that are on time.
+fn played(ticket: Ticket, issued_at_ms: Int, heard: [Heard]) -> List<u8> {
+  var movie = List<u8>()
+  for leg in ticket.legs {
+    for step in 0..leg.segment_count {
+      plays_at_ms = issued_at_ms + ticket.wait_ms + Int(leg.first_segment + step) * ticket.slot_ms
+      for one in heard {
+        is_mine = one.piece.channel == leg.channel and one.piece.slot == ticket.start_slot + step
+        if is_mine and one.at_ms < plays_at_ms { movie.extend(one.piece.bytes) }
+      }
+    }
+  }
+
+  movie
+}
+
+test "a cabin that follows its plan gets the whole movie in time" {
+  with_server(() => {
+    wait(each(0s, 999ms, 5500ms, 19s))
+    (title, contents) = each(("jaws", jaws), ("titanic", titanic))
+    token = token_of("box")
+    ticket = plan_for("cabin", title)
+    issued_at_ms = checkpoint().at
+    expect played(ticket, issued_at_ms, listen("box", 45s, renews_with: token)) == contents
+  })
+}
+
+test "each channel carries one checked segment in each slot" {
+  with_server(() => {
+    :subscribed(lease) = ask("box", :subscribe) else panic("not subscribed")
+    heard = listen("box", 20500ms)
+    expect heard.size == 20 * 5
+    for at, one in heard {
+      piece = one.piece
+      expect piece.run == lease.run and Int(piece.slot) == at / 5 and piece.channel == at % 5
+      movie = if piece.movie == 0 { jaws } else { titanic }
+      expect piece.bytes == movie[Int(piece.segment) * 100..].first_items(100)
+      expect piece.segment_size == piece.bytes.size
+      expect piece.segment_checksum == crc.crc32(0, piece.bytes)
+    }
+  })
+}
+
+test "a large segment's pieces are paced across its slot" {
+  settings: [Str] = ["--listen", "127.0.0.1:8090", "--movies", "movies", "--segment-bytes", "3200"]
+  scenarios.run(main, settings: settings, files: [("movies/titanic", titanic)], () => {
+    expect ask("box", :subscribe) is :subscribed(_)
+    heard = listen("box", 2700ms)
+    expect heard.map(one => one.at_ms - heard[0].at_ms) == [0, 300, 600, 1000, 1300, 1600]
+    expect heard.map(one => one.piece.offset) == [0, 1400, 2800, 0, 1400, 2800]
+    expect heard.flat_map(one => one.piece.bytes) == titanic + titanic
+  })
+}
+
+test "the stream stops when the box unsubscribes, or its lease lapses" {
+  with_server(() => {
+    for box in ["leaves", "vanishes"] { expect ask(box, :subscribe) is :subscribed(_) }
+    expect ask("leaves", :unsubscribe) == :unsubscribed
+
+    // Slot 29 goes on the air 30 seconds after the start, just before the lease lapses.
+    expect listen("vanishes", 1m).last()?.piece.slot == 29
+    expect listen("leaves", 1s).is_empty()
+  })
+}
+
+test "a forged subscription gets one small reply, and no stream" {
+  with_server(() => {
+    forged = Request { id: 1, token: token_of("forger"), question: :subscribe }.encode()
+    expect 0 < send("victim", forged).size <= forged.size
+    expect write_bytes("victim", [], 10s).bytes().is_empty()
   })
 }
 

@@ -1,12 +1,83 @@
-// Puts one slot after another on the air.
+// Puts one slot after another on the air. While a slot is being sent, the next is read from disk.
+import net
 import shared_state
 import tasks
+import /share/wire { Piece }
+import ./carousel { Airing, Lineup }
+import ./library { Movie, Segment }
+import ./pace { Pace }
 import ./station { Settings, Shared }
 
+// A segment that has been read and checked, with its place in the timetable.
+data Cue { slot: Size, channel: Size, airing: Airing, segment: Segment }
+
 // Returns once it's canceled.
-pub fn run(settings: Settings) {
+pub fn run(socket: net.Socket, movies: [Movie], settings: Settings) {
+  var pace = pace.new(settings.slot_length, Clock.monotonic()), on_air = List<Cue>()
   loop {
-    _ = shared_state.change(Shared, (state, _) => state.begin_slot(Clock.monotonic()))
-    if tasks.sleep(settings.slot_length) is not :woke { return }
+    lineup = shared_state.change(Shared, (state, _) => state.begin_slot(Clock.monotonic()))
+    (_, upcoming) = tasks.all(
+      () => send_slot(socket, settings, on_air, edit pace),
+      () => read_slot(movies, lineup),
+    )
+    on_air = upcoming
+    if tasks.sleep(pace.until_next_slot(Clock.monotonic())) is not :woke { return }
+
+    delay = pace.take_delay()
+    if delay > 0s {
+      Log.line("fell behind, and put the timetable off by {delay}")
+    }
   }
+}
+
+// A channel whose segment is damaged or can't be read stays silent for the slot.
+fn read_slot(movies: [Movie], lineup: Lineup) -> List<Cue> {
+  var cues = List<Cue>(), has_logged = false
+  for channel, entry in lineup.airings {
+    airing = entry else continue
+    if not tasks.yield_now() { break }
+    segment = movies[airing.movie].read_segment(airing.segment) catch e {
+      if not has_logged { Log.line("a channel is silent in slot {lineup.slot}: {e}") }
+      has_logged = true
+      continue
+    }
+
+    cues.push(Cue { slot: lineup.slot, channel, airing, segment })
+  }
+
+  cues
+}
+
+// Each round has the next piece of every channel's segment.
+fn send_slot(socket: net.Socket, settings: Settings, cues: [Cue], edit pace: Pace) {
+  largest = cues.map(cue => cue.segment.bytes.size).max() else return
+  rounds = largest.ceil_div(wire.max_piece_size)
+  for round in 0..rounds {
+    if tasks.sleep(pace.until_round(round, rounds, Clock.monotonic())) is not :woke { return }
+    boxes = shared_state.read(Shared, state => state.subscriptions.current(Clock.monotonic()))
+    if boxes.is_empty() { continue }
+
+    datagrams = cues.filter_map(cue => cue.datagram(settings.run, round * wire.max_piece_size))
+    bytes = datagrams.join([])
+    sizes = datagrams.map(datagram => Int(datagram.size))
+
+    // A piece that can't be sent is lost, as it might be on the network.
+    for box in boxes { _ = Udp.reply_all(socket, box, bytes, sizes) }
+  }
+}
+
+// Returns none if the segment ends before `offset`.
+fn Cue.datagram(self, run: u32, offset: Size) -> List<u8>? {
+  if offset >= @segment.bytes.size { return none }
+  Piece {
+    run,
+    slot: u64(@slot),
+    channel: u16(@channel),
+    movie: u16(@airing.movie),
+    segment: u32(@airing.segment),
+    segment_size: u32(@segment.bytes.size),
+    segment_checksum: @segment.checksum,
+    offset: u32(offset),
+    bytes: @segment.bytes[offset..].first_items(wire.max_piece_size),
+  }.encode()
 }
