@@ -14,7 +14,7 @@ The token shows that the sender's address isn't forged. Send 0 at first. A reque
 | Kind | Request | Further fields | Reply |
 |-|-|-|-|
 | 0x01 | ask for a listing | movie (2), counting from 0 in order of title | listing |
-| 0x02 | ask for a plan | title | plan |
+| 0x02 | ask for a plan | cabin (2), title | plan |
 | 0x03 | subscribe to all the channels, or renew that | | subscribed |
 | 0x04 | unsubscribe | | unsubscribed |
 

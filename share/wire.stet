@@ -27,7 +27,7 @@ table Kind     | code: u8 {
 pub data Request { id: u32, token: u64, question: Question }
 pub data Reply { id: u32, answer: Answer }
 
-pub type Question = listing(movie: u16) | plan(title: Text) | subscribe | unsubscribe
+pub type Question = listing(movie: u16) | plan(cabin: u16, title: Text) | subscribe | unsubscribe
 
 pub type Answer =
   | token(u64)
@@ -85,7 +85,8 @@ pub fn Request.encode(self) -> List<u8> {
       body.put_be16(movie)
       :ask_listing
     }
-    :plan(title) => {
+    :plan(cabin, title) => {
+      body.put_be16(cabin)
       body.extend(title)
       :ask_plan
     }
@@ -108,7 +109,7 @@ fn read_request(kind: Kind, edit fields: Cursor) -> Request {
   token = fields.be64()
   question: Question = match kind {
     :ask_listing => :listing(fields.be16())
-    :ask_plan => :plan(read_title(edit fields))
+    :ask_plan => :plan(fields.be16(), read_title(edit fields))
     :subscribe => :subscribe
     :unsubscribe => :unsubscribe
     else => fail Malformed {}

@@ -191,8 +191,8 @@ fn Carousel.airing_on(self, channel: Channel) -> Airing? {
 // Moves toward giving each movie its share of the channels. A movie loses a channel at once, but
 // another can't have it until its bookings have run out, so call this again in each slot.
 pub fn Carousel.reassign(edit self, shares: [Size]) {
-  require shares.size == @timetables.size
-  require every movie, share in shares { @timetables[movie].is_enough(share, @max_gap) }
+  proved require shares.size == @timetables.size
+  proved require every movie, share in shares { @timetables[movie].is_enough(share, @max_gap) }
 
   for movie, share in shares { @layers[movie].truncate(share) }
   for movie, share in shares {

@@ -49,7 +49,7 @@ fn Desk.answer(self, sender: net.Peer, request: Request, now: MonotonicTime) -> 
 
   match request.question {
     :listing(movie) => @listing(movie)
-    :plan(title) => @plan(title, now)
+    :plan(cabin, title) => @plan(cabin, title, now)
     :subscribe => @subscribe(sender, endpoint.address, now)
     :unsubscribe => {
       shared_state.change(Shared, (state, _) => state.subscriptions.remove(sender))
@@ -69,10 +69,10 @@ fn Desk.listing(self, number: Size) -> Answer {
   }))
 }
 
-fn Desk.plan(self, title: Str, now: MonotonicTime) -> Answer {
+fn Desk.plan(self, cabin: u16, title: Str, now: MonotonicTime) -> Answer {
   number = @movies.find_where(movie => movie.title == title) else return :refused(:no_such_movie)
   movie = @movies[number]
-  (plan, wait) = shared_state.change(Shared, (state, _) => state.admit(number, now))
+  (plan, wait) = shared_state.change(Shared, (state, _) => state.admit(cabin, number, now))
   :plan(Ticket {
     run: @settings.run,
     movie: u16(plan.movie),

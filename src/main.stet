@@ -11,7 +11,7 @@ import shared_state
 import tasks
 import ./desk
 import ./library { Movie, SegmentSize }
-import ./station { ChannelCount, MaxWait, Settings, Shared, SlotLength }
+import ./station { ChannelCount, MaxWait, Settings, Shared, SlotLength, Station }
 import ./transmitter
 
 const loopback: addr.Addr = :v4(0x7f00_0001)
@@ -39,7 +39,8 @@ fn main() -> u8 {
     max_wait: options.max_wait,
   }
 
-  with Shared = shared_state.new(station.new(movies, settings, Clock.monotonic())) {
+  state = station.new(movies, settings, Clock.monotonic())
+  with Shared = shared_state.new(state, Station.visit_tables) {
     _serving = serving.begin()
     socket = net.listen_udp(options.listen.host, options.listen.port)
     Console.line("listening on {options.listen}")

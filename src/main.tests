@@ -53,8 +53,8 @@ fn token_of(client: Str) -> u64 {
 
 fn ask(client: Str, question: Question) -> Answer { ask_with(token_of(client), client, question) }
 
-fn plan_for(client: Str, title: Str) -> Ticket {
-  :plan(ticket) = ask(client, :plan(title)) else panic("no plan")
+fn plan_for(client: Str, title: Str, cabin: u16 = 1) -> Ticket {
+  :plan(ticket) = ask(client, :plan(cabin, title)) else panic("no plan")
   ticket
 }
 
@@ -85,7 +85,7 @@ test "a cabin is told its plan, its wait and its buffer" {
       wire.Leg { channel: 3, first_segment: 8, segment_count: 16 },
       wire.Leg { channel: 2, first_segment: 24, segment_count: 8 },
     ]
-    expect ask("cabin", :plan("speed 2")) == :refused(:no_such_movie)
+    expect ask("cabin", :plan(1, "speed 2")) == :refused(:no_such_movie)
   })
 }
 
@@ -117,7 +117,7 @@ test "an option that's out of range is refused" {
 test "only the box's address may subscribe" {
   with_server("--box 10.1.2.3", () => {
     expect ask("cabin", :subscribe) == :refused(:not_the_box)
-    expect ask("cabin", :plan("jaws")) is :plan(_)
+    expect ask("cabin", :plan(1, "jaws")) is :plan(_)
   })
 }
 
@@ -186,6 +186,48 @@ test "a cabin that follows its plan gets the whole movie in time" {
     ticket = plan_for("cabin", title)
     issued_at_ms = checkpoint().at
     expect played(ticket, issued_at_ms, listen("box", 45s, renews_with: token)) == contents
+  })
+}
+
+fn channels_of(movie: u16) -> u8 {
+  :listing(listing) = ask("cabin", :listing(movie)) else panic("no listing")
+  listing.channels
+}
+
+test "cabins that ask at once all count, and one that asks again and again doesn't" {
+  with_server(() => {
+    // Three cabins against one is just enough to move a channel.
+    _ = simulate(only: [], () => tasks.map_index(6, caller => {
+      if caller < 3 {
+        plan_for("caller-{caller}", "jaws", u16(caller))
+      } else {
+        plan_for("caller-{caller}", "titanic", 9)
+      }
+    }))
+
+    expect channels_of(0) == 2 and channels_of(1) == 3
+    wait(90s)
+    expect channels_of(0) == 3 and channels_of(1) == 2
+  })
+}
+
+test "a plan still works after its movie has lost a channel" {
+  with_server(() => {
+    for cabin in 10..20 { _ = plan_for("cabin", "jaws", u16(cabin)) }
+
+    // The channels are divided at one minute. This plan starts in slot 56, and so needs all three
+    // of Titanic's channels until slot 64.
+    wait(52s)
+    token = token_of("box")
+    ticket = plan_for("cabin", "titanic")
+    issued_at_ms = checkpoint().at
+    expect ticket.start_slot == 56 and ticket.legs[0].channel == 4
+
+    heard = listen("box", 45s, renews_with: token)
+    expect played(ticket, issued_at_ms, heard) == titanic
+    expect heard.first_where(one => one.piece.channel == 4 and one.piece.movie == 0)?.piece.slot
+      == 64
+    expect channels_of(0) == 3 and channels_of(1) == 2
   })
 }
 

@@ -1,17 +1,21 @@
 // The state that the desk and the transmitter share. It ties the carousel's slots to the clock.
 import addr
 import error
-import shared_state { SharedState }
+import shared_state { SharedState, Visitor }
 import ./carousel { Carousel, Lineup }
 import ./library { Movie }
 import ./plan { Plan }
+import ./popularity { Popularity }
 import ./shares
 import ./subscriptions { Subscriptions }
-import ./timetable
+import ./timetable { Timetable }
 
 // A slot is lined up while the one before it is on the air, so a new plan can't start in either of
 // those. That also gives the cabin at least a whole slot to tune in.
 const lead_slots = 2
+
+// How often the channels are divided afresh.
+const division_interval = 1m
 
 pub type ChannelCount = Int where 1 <= it <= 1024
 
@@ -37,9 +41,22 @@ pub type Station {
   pub readonly carousel: Carousel,
   pub subscriptions: Subscriptions,
   slot_began: MonotonicTime,
+  popularity: Popularity,
+  least_shares: List<Size>,
+  shares: List<Size>,
+  divided_at: MonotonicTime,
 }
   claim (@carousel.max_gap + lead_slots) * @settings.slot_length.micros()
     <= @settings.max_wait.micros()
+
+  // However the channels are divided, every movie has enough of them.
+  claim are_enough(@least_shares, @carousel.timetables, @carousel.max_gap)
+  claim are_enough(@shares, @carousel.timetables, @carousel.max_gap)
+
+spec fn are_enough(counts: [Size], timetables: [Timetable], max_gap: Int) -> Bool {
+  counts.size == timetables.size
+    and every movie, count in counts { timetables[movie].is_enough(count, max_gap) }
+}
 
 // Fails unless there are enough channels to keep every movie's wait within the limit.
 pub fn new(movies: [Movie], settings: Settings, now: MonotonicTime) -> Station {
@@ -65,20 +82,37 @@ pub fn new(movies: [Movie], settings: Settings, now: MonotonicTime) -> Station {
     carousel: carousel.new(timetables, first_shares, settings.channel_count, max_gap),
     subscriptions: subscriptions.new(),
     slot_began: now,
+    popularity: popularity.new(),
+    least_shares,
+    shares: first_shares,
+    divided_at: now,
   }
+}
+
+pub fn Station.visit_tables(edit self, edit visitor: Visitor) {
+  @popularity.visit_tables(edit visitor)
 }
 
 // Notes that a slot has gone on the air, and returns the lineup of the one after it.
 pub fn Station.begin_slot(edit self, now: MonotonicTime) -> Lineup {
   @slot_began = now
+  if now - @divided_at >= division_interval { @divide_channels(now) }
+  @carousel.reassign(@shares)
   @carousel.next_lineup()
 }
 
+fn Station.divide_channels(edit self, now: MonotonicTime) {
+  viewers = @popularity.viewers(@shares.size, now)
+  @shares = shares.divide(@carousel.timetables, @least_shares, viewers, @settings.channel_count)
+  @divided_at = now
+}
+
 // Returns a plan, and the time until the movie begins to play.
-pub fn Station.admit(edit self, movie: Size, now: MonotonicTime) -> (Plan, Duration) {
+pub fn Station.admit(edit self, cabin: u16, movie: Size, now: MonotonicTime) -> (Plan, Duration) {
   require movie < @carousel.timetables.size
   claim 0s < result.1 <= @settings.max_wait
 
+  @popularity.note(cabin, movie, now)
   plan = @carousel.issue(movie)
   slots = plan.play_slot(0) - @carousel.slot + lead_slots
 

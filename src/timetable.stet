@@ -28,6 +28,9 @@ pub type Timetable { pub readonly segment_count: SegmentCount, pub readonly gaps
   claim 1 <= @gaps.size <= max_layers and @gaps[0] >= @segment_count
   claim every gap in @gaps { gap >= 1 }
   claim every layer in 1..@gaps.size { @gaps[layer - 1] == 2 * @gaps[layer] }
+  claim every layer, gap in @gaps {
+    every later in layer..@gaps.size { @gaps[later] <= gap }
+  }
 
 // The segments from `first` up to, but not including, `end`.
 pub data Span { first: Size, end: Size }
