@@ -1,0 +1,64 @@
+// A client's line to the server, which looks after its token and repeats lost requests.
+import error
+import net
+import settings
+import tasks
+import /share/wire { Answer, Question, Request }
+
+const max_attempts = 5
+const reply_timeout = 1s
+
+pub type Line { socket: net.Socket, token: u64 = 0, last_id: u32 = 0 }
+
+pub fn connect(server: settings.Peer) -> Line {
+  :ok(socket) =
+    Udp.connect(server.host, server.port) else fail error.other("can't reach the server")
+  Line { socket }
+}
+
+// Fails if the server refuses. Pieces that arrive before the answer are dropped.
+pub fn Line.ask(edit self, question: Question) -> Answer {
+  for _ in 0..max_attempts {
+    @send(question)
+    match @wait_for_answer() {
+      none => {}
+      some(:token(token)) => @token = token
+      some(:refused(refusal)) => fail error.other("{refusal.message}")
+      some(answer) => return answer
+    }
+  }
+
+  fail error.other("the server doesn't answer")
+}
+
+fn Line.wait_for_answer(self) -> Answer? {
+  deadline = Clock.monotonic() + reply_timeout
+  while @receive(deadline) is some(datagram) {
+    if wire.decode_reply(datagram) is some(reply) and reply.id == @last_id { return reply.answer }
+  }
+
+  none
+}
+
+// Sends a request once, and doesn't wait for its reply.
+pub fn Line.send(edit self, question: Question) {
+  @last_id +%= 1
+  _ = Udp.write(@socket, Request { id: @last_id, token: @token, question }.encode())
+}
+
+// Returns none if nothing arrives by the deadline.
+pub fn Line.receive(self, deadline: MonotonicTime) -> List<u8>? {
+  while Clock.monotonic() < deadline {
+    var bytes = List<u8>()
+    limit = deadline - Clock.monotonic()
+    match tasks.limit_waits(limit, () => Udp.receive(@socket, edit bytes, wire.max_datagram_size)) {
+      :ok(_, _) => return bytes
+      :refused | :timed_out => {}
+      :closed | :canceled | :malformed => return none
+    }
+  }
+
+  none
+}
+
+pub fn Line.use_token(edit self, token: u64) { @token = token }

@@ -1,0 +1,109 @@
+// watch --server HOST:PORT [--cabin NUMBER] [TITLE]
+//
+// A distribution box and one cabin in a single program, for trying out the server.
+import cli
+import error
+import io
+import queue { Queue }
+import settings
+import tasks
+import /share/wire { Lease, Ticket }
+import ./line { Line }
+import ./receiver
+
+// Writes a movie to standard output as it arrives. With no title, it lists the movies.
+data Options {
+  server: settings.Peer,  // where the carousel listens
+  cabin: u16 = 1,         // this cabin's number
+  title: Text?,           // the movie to watch
+}
+
+Options is cli.Cli { title as "TITLE" }
+
+fn main() {
+  options = cli.read<Options>("watch")
+  var line = line.connect(options.server)
+  title = options.title else return list_movies(edit line)
+
+  :subscribed(lease) = line.ask(:subscribe) else fail wrong_answer()
+  watch(edit line, lease, options.cabin, title) catch e {
+    line.send(:unsubscribe)
+    fail e
+  }
+
+  line.send(:unsubscribe)
+}
+
+fn wrong_answer() -> error.Error { error.other("the server's answer doesn't fit the question") }
+
+fn list_movies(edit line: Line) {
+  var number = u16(0)
+  loop {
+    :listing(movie) = line.ask(:listing(number)) else fail wrong_answer()
+    wait = Duration.from_ms(movie.longest_wait_ms)
+    Console.print(
+      "{movie.title}: {Int(movie.channels).with_noun("channel", "channels")}, a wait of up to {wait}"
+    )
+    number += 1
+    if number >= movie.movie_count { return }
+  }
+}
+
+fn watch(edit line: Line, lease: Lease, cabin: u16, title: Str) {
+  :plan(ticket) = line.ask(:plan(cabin, title)) else fail wrong_answer()
+  Log.line(
+    "starts in {Duration.from_ms(ticket.wait_ms)}, and needs a buffer of {ticket.buffer_bytes} bytes"
+  )
+
+  // The queue keeps a slow player from holding up the listening.
+  Queue.new<List<u8>>(tasks.unlimited).with_handle(screen => {
+    (lost_count, _) = tasks.all(
+      () => {
+        count = listen(edit line, lease, ticket, bytes => { _ = queue.put(screen, bytes) })
+        queue.close(screen)
+        count
+      },
+      () => {
+        while queue.pop(screen) is :ok(bytes) { io.write_stdout(bytes) }
+      },
+    )
+    if lost_count > 0 { fail error.other("segments lost: {lost_count}") }
+  })
+}
+
+// Shows each segment in order, and returns how many were lost.
+fn listen(edit line: Line, lease: Lease, ticket: Ticket, show: fn(take List<u8>)) -> Size {
+  duration = Duration.from_ms(lease.duration_ms)
+  var receiver = receiver.new(ticket), lost_count = 0, renewed_at = Clock.monotonic()
+  var renews_at = renewed_at + duration / 3
+  while not receiver.is_done() and not tasks.is_canceled() {
+    datagram = line.receive(renews_at) else {
+      if Clock.monotonic() > renewed_at + duration { fail error.other("the server has gone") }
+      line.send(:subscribe)
+      renews_at = Clock.monotonic() + 1s
+      continue
+    }
+
+    match wire.decode_reply(datagram)?.answer {
+      some(:token(token)) => line.use_token(token)
+      some(:subscribed(renewed)) => {
+        if renewed.run != ticket.run { fail error.other("the server has restarted") }
+        renewed_at = Clock.monotonic()
+        renews_at = renewed_at + duration / 3
+      }
+      else => if wire.decode_piece(datagram) is some(piece) { receiver.accept(piece) }
+    }
+
+    while receiver.next_outcome() is some(outcome) {
+      match outcome {
+        :whole(bytes) => show(bytes)
+        :lost(segment) => {
+          Log.line("segment {segment} was lost")
+          lost_count += 1
+        }
+      }
+    }
+  }
+
+  lost_count
+}

@@ -1,0 +1,86 @@
+// These tests run the real server and the real viewer together, on a simulated machine.
+import server/scenarios { HostProcess, host, kill, main_host, run_command, start, wait }
+import /src/main as server
+
+with scenarios
+
+// It has 40 segments of two pieces, which are all different.
+const titanic = List.filled_by(10_000, at => at.zero_pad(6)).join("")
+
+fn with_server(options: Str = "", scenario: fn()) {
+  scenarios.run(
+    server.main,
+    settings: "--listen 0.0.0.0:8090 --movies movies --segment-bytes 1500 --channels 7 {options}".words()
+      .list(),
+    files: [("movies/jaws", "dun dun"), ("movies/titanic", titanic)],
+    other_programs: _ => main(),
+    scenario,
+  )
+}
+
+fn start_watching(arguments: Str) -> HostProcess {
+  main_host().start_command("--server 127.0.0.1:8090 {arguments}", program: "watch")
+}
+
+// A scene gives this address to its second machine.
+const box_address = "10.0.0.2"
+
+fn start_on_box() -> HostProcess {
+  host("box").start_command("--server server:8090 titanic", program: "watch")
+}
+
+test "the movies are listed" {
+  with_server(() => {
+    expect run_command("--server 127.0.0.1:8090", program: "watch").stdout
+      == "jaws: 1 channel, a wait of up to 3s\ntitanic: 6 channels, a wait of up to 4s\n"
+  })
+}
+
+test "viewers who join at different times each see the whole movie" {
+  with_server(() => {
+    var viewers = List<HostProcess>()
+    for cabin in 1..=3 {
+      viewers.push(start_watching("--cabin {cabin} titanic"))
+      wait(9500ms)
+    }
+
+    for viewer in viewers {
+      expect viewer.wait_for_exit(1m) == 0 and viewer.stdout() == titanic
+    }
+  })
+}
+
+test "a viewer outlasts its token" {
+  with_server("--slot 30s", () => {
+    viewer = start_watching("titanic")
+    expect viewer.wait_for_exit(25m) == 0 and viewer.stdout() == titanic
+  })
+}
+
+test "a server that's held up skips nothing" {
+  with_server("--box {box_address}", () => {
+    viewer = start_on_box()
+    wait(each(500ms, 4200ms, 12s))
+    main_host().pause(7s)
+    expect viewer.wait_for_exit(2m) == 0 and viewer.stdout() == titanic
+  })
+}
+
+test "a viewer is told when the server goes away or restarts" {
+  with_server("--box {box_address}", () => {
+    viewer = start_on_box()
+    wait(5s)
+    kill()
+    does_restart = each(false, true)
+    if does_restart { start([]) }
+    expect viewer.wait_for_exit(2m) == 1
+    expect viewer.stderr().contains(if does_restart { "has restarted" } else { "has gone" })
+  })
+}
+
+test "an unknown title is refused" {
+  with_server(() => {
+    viewer = start_watching("speed")
+    expect viewer.wait_for_exit(5s) == 1 and viewer.stderr().contains("there's no such movie")
+  })
+}
