@@ -18,13 +18,13 @@ const loopback: addr.Addr = :v4(0x7f00_0001)
 
 // Repeats the movies in a folder on a fixed number of channels.
 data Options is cli.Cli {
-  listen: net.Address,                   // where the box and the cabins call
-  movies: cli.File,                      // the folder that holds the movies, one in each file
-  box: addr.Addr = loopback,             // the distribution box's IP address, if it isn't 127.0.0.1
-  channels: ChannelCount = 32,           // how many channels there are for all the movies
-  slot: SlotLength = 1s,                 // how long one segment plays
+  listen: net.Address,  // where the box and the cabins call
+  movies: cli.File,  // the folder that holds the movies, one in each file
+  box: addr.Addr = loopback,  // the distribution box's IP address, which alone may subscribe
+  channels: ChannelCount = 32,  // how many channels there are for all the movies
+  slot: SlotLength = 1s,  // how long one segment plays, from 10ms to 1m
   segment_bytes: SegmentSize = 500_000,  // how many bytes of a movie play in one slot
-  max_wait: MaxWait = 10m,               // the longest that any cabin may have to wait
+  max_wait: MaxWait = 10m,  // the longest that any cabin may have to wait
 }
 
 // The exit code is 2 for a bad option, and 1 for any other failure.

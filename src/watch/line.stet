@@ -2,17 +2,26 @@
 import error
 import net
 import settings
+import sockets { Datagrams }
 import tasks
 import /share/wire { Answer, Question, Request }
 
 const max_attempts = 5
 const reply_timeout = 1s
 
+// Linux's usual buffer holds only a few milliseconds of the channels, so a busy machine loses
+// pieces.
+const receive_buffer_bytes = 4 << 20
+
 pub type Line { socket: net.Socket, token: u64 = 0, last_id: u32 = 0 }
 
 pub fn connect(server: settings.Peer) -> Line {
   :ok(socket) =
     Udp.connect(server.host, server.port) else fail error.other("can't reach the server")
+  if Datagrams.set_option(socket, :receive_buffer, :number(receive_buffer_bytes)) is not :done {
+    Log.line("couldn't enlarge the socket's buffer, so pieces may be lost")
+  }
+
   Line { socket }
 }
 
