@@ -25,8 +25,10 @@ pub fn open(folder: Path, segment_size: SegmentSize) -> List<Movie> {
   var movies = List<Movie>()
   for title in io.list_names(folder) {
     if title.starts_with(".") { continue }
-    file = io.open("{folder}/{title}")
-    if file.stat().kind is :file { movies.push(scan(title, file, segment_size)) }
+
+    // Look before opening, since a folder such as lost+found may not be readable.
+    path: Path = "{folder}/{title}"
+    if io.stat(path)?.kind == :file { movies.push(scan(title, io.open(path), segment_size)) }
   }
 
   if movies.is_empty() {
