@@ -14,6 +14,9 @@ import ./library { Movie, SegmentSize }
 import ./station { ChannelCount, MaxWait, Settings, Shared, SlotLength, Station }
 import ./transmitter
 
+// Two slots are in memory at a time.
+const max_slot_bytes = 1 << 30
+
 const loopback: addr.Addr = :v4(0x7f00_0001)
 
 // Repeats the movies in a folder on a fixed number of channels.
@@ -25,7 +28,7 @@ data Options is cli.Cli {
   slot: SlotLength = 1s,  // how long one segment plays, from 10ms to 1m
   segment_bytes: SegmentSize = 500_000,  // how many bytes of a movie play in one slot
   max_wait: MaxWait = 10m,  // the longest that any cabin may have to wait
-}
+} where channels * segment_bytes <= max_slot_bytes, "--channels times --segment-bytes is over 1 GiB"
 
 // The exit code is 2 for a bad option, and 1 for any other failure.
 fn main() -> u8 {

@@ -109,6 +109,7 @@ test "an option that's out of range is refused" {
       "--slot 10500us",
       "--segment-bytes 0",
       "--max-wait 25h",
+      "--channels 65 --segment-bytes 16777216",
     )
     expect run_command("--listen 127.0.0.1:8090 --movies movies {bad}").exit_code == 2
   })
@@ -244,6 +245,18 @@ test "each channel carries one checked segment in each slot" {
       expect piece.segment_size == piece.bytes.size
       expect piece.segment_checksum == crc.crc32(0, piece.bytes)
     }
+  })
+}
+
+test "a segment that's damaged on disk is never sent, and the others still are" {
+  with_server(() => {
+    var damaged = copy titanic
+    damaged[250] ^= 1
+    scenarios.main_host().edit_disk(disk => disk.files["movies/titanic"] = damaged)
+
+    expect ask("box", :subscribe) is :subscribed(_)
+    segments = listen("box", 25s).filter(one => one.piece.movie == 1).map(one => one.piece.segment)
+    expect segments.has(1) and not segments.has(2) and segments.has(3)
   })
 }
 
