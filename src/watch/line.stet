@@ -1,7 +1,6 @@
 // A client's line to the server, which looks after its token and repeats lost requests.
 import error
 import net
-import settings
 import sockets { Datagrams }
 import tasks
 import /share/wire { Answer, Question, Request }
@@ -15,9 +14,8 @@ const receive_buffer_bytes = 4 << 20
 
 pub type Line { socket: net.Socket, token: u64 = 0, last_id: u32 = 0 }
 
-pub fn connect(server: settings.Peer) -> Line {
-  :ok(socket) =
-    Udp.connect(server.host, server.port) else fail error.other("can't reach the server")
+pub fn connect(host: Host, port: net.Port) -> Line {
+  :ok(socket) = Udp.connect(host, port) else fail error.other("can't reach the server")
   if Datagrams.set_option(socket, :receive_buffer, :number(receive_buffer_bytes)) is not :done {
     Log.line("couldn't enlarge the socket's buffer, so pieces may be lost")
   }

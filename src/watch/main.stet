@@ -22,7 +22,7 @@ Options is cli.Cli { title as "TITLE" }
 
 fn main() {
   options = cli.read<Options>("watch")
-  var line = line.connect(options.server)
+  var line = line.connect(options.server.host, options.server.port)
   title = options.title else return list_movies(edit line)
 
   :subscribed(lease) = line.ask(:subscribe) else fail wrong_answer()
