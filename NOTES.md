@@ -13,3 +13,15 @@
 5. The buffer that my plan names is enough.
 6. I'm never shown a damaged segment.
 7. Nobody is sent a stream that they didn't ask for.
+
+## Other rules
+- A movie's popularity is the number of cabins whose latest request in the last hour was for it, plus one. The channels are divided afresh each minute, and a tie goes to the title that sorts first.
+- A movie gets at most 10 channels, and fewer if it's too short to use them. Channels that no movie can use are silent.
+- A cabin waits at least two slots.
+- The server reads every movie through before it listens. It leaves out hidden files and subfolders, and doesn't see a movie that's added later.
+- It won't start with no movies, an empty one, too few channels for `--max-wait`, or a `--max-wait` that even 10 channels can't meet. It says which, and exits with 1.
+- `--channels` times `--segment-bytes` may be at most 1 GiB, since two slots are kept in memory. A bad option exits with 2.
+- A segment that has changed on disk or can't be read isn't sent. Its channel is silent for that slot, and the log says so.
+- If the server falls more than 100 ms behind, it puts the whole timetable off by that delay, and logs it. No segment is skipped, but every wait and every playing movie is held up by as much.
+- A subscription lasts 30 seconds unless it's renewed.
+- A lost piece isn't sent again on request. `watch` leaves its segment out, says so, and exits with 1 at the end.
