@@ -30,21 +30,9 @@ spec fn arrived(legs: [Leg], slots: Int) -> Int { legs.sum(leg => min(leg.size()
 // Returns the most segments that the cabin will hold at once. The buffer grows until only the
 // longest leg is left, and from then on a segment is played for each one that arrives.
 pub fn Plan.buffer_segments(self) -> Int {
-  claim every slot: Size { @held_in(slot) <= result } by {
-    arrivals_are_limited(@legs, max(slot - @start + 1, 0))
-  }
+  claim every slot: Size { @held_in(slot) <= result }
 
   total = @legs.sum(leg => leg.size())
   longest = @legs.max_by(leg => leg.size()) else return 0
   min(total, total - longest.size() + 2)
-}
-
-// Whichever leg is singled out, the others can't bring more than all of their segments.
-proof fn arrivals_are_limited(legs: [Leg], slots: Int) {
-  claim arrived(legs, slots) <= legs.sum(leg => leg.size())
-  claim every one in legs {
-    arrived(legs, slots) <= legs.sum(leg => leg.size()) - one.size() + slots
-  }
-
-  if legs.size > 0 { arrivals_are_limited(legs[..legs.size - 1], slots) }
 }

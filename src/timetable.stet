@@ -101,7 +101,12 @@ pub fn Timetable.span(self, layer: Size, start: Size) -> Span {
 
   first = @boundary(layer, start)
   end = if layer == 0 { @segment_count } else { @boundary(layer - 1, start) }
+
+  // If the span isn't empty, the layer is at `first` in the slot `start`, and it doesn't start over
+  // before `end`.
   proof if layer > 0 { remainder_of_double(start, @gaps[layer]) }
+
+  // So its position goes up by one in each slot.
   prove every segment in first..end { @position(layer, start + segment - first) == segment } by {
     if layer == 0 {
       remainder_counts_up(start, segment - first, @gaps[0])
