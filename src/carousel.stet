@@ -33,13 +33,12 @@ pub type Carousel {
     every leg in plan.legs { is_kept(plan, leg, @slot, @channels, @timetables) }
   }
 
-  // No plan is forgotten, no movie is recut, and no slot comes round again.
+  // No plan is forgotten, no movie is recut, and no slot is skipped or repeated.
   claim every method {
     every plan in old @issued { @issued.has(plan) }
   }
-  claim every method {
-    @timetables == old @timetables and @max_gap == old @max_gap and @slot >= old @slot
-  }
+  claim every method { @timetables == old @timetables and @max_gap == old @max_gap }
+  claim every method except [next_lineup] { @slot == old @slot }
 
 spec fn has_real_duty(channel: Channel, timetables: [Timetable]) -> Bool {
   if channel.duty is some(duty) {

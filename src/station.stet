@@ -95,6 +95,8 @@ pub fn Station.visit_tables(edit self, edit visitor: Visitor) {
 
 // Notes that a slot has gone on the air, and returns the lineup of the one after it.
 pub fn Station.begin_slot(edit self, now: MonotonicTime) -> Lineup {
+  claim result.slot == old @carousel.slot and @carousel.slot == result.slot + 1
+
   @slot_began = now
   if now - @divided_at >= division_interval { @divide_channels(now) }
   @carousel.reassign(@shares)
@@ -110,6 +112,7 @@ fn Station.divide_channels(edit self, now: MonotonicTime) {
 // Returns a plan, and the time until the movie begins to play.
 pub fn Station.admit(edit self, cabin: u16, movie: Size, now: MonotonicTime) -> (Plan, Duration) {
   require movie < @carousel.timetables.size
+  claim @carousel.slot == old @carousel.slot
   claim 0s < result.1 <= @settings.max_wait
 
   @popularity.note(cabin, movie, now)
