@@ -84,3 +84,22 @@ test "an unknown title is refused" {
     expect viewer.wait_for_exit(5s) == 1 and viewer.stderr().contains("there's no such movie")
   })
 }
+
+test "a viewer that's cut off for a while says what it lost, and shows the rest" {
+  with_server("--box {box_address}", () => {
+    viewer = start_on_box()
+    wait(4s)
+    scenarios.partition([host("box")])
+    wait(3s)
+    scenarios.heal_network()
+    expect viewer.wait_for_exit(2m) == 1
+
+    report = viewer.stderr()
+    kept = List
+      .filled_by(40, segment => segment)
+      .filter(segment => not report.contains("segment {segment} was lost"))
+    expect 0 < kept.size < 40
+    expect viewer.stdout_bytes()
+      == kept.flat_map(segment => copy titanic.bytes[segment * 1500..][..1500])
+  })
+}
