@@ -23,7 +23,7 @@ pub type Carousel {
   pub readonly timetables: List<Timetable>,
   pub readonly layers: List<List<Size>>,
   channels: List<Channel>,
-  issued: ProofOnly<List<Plan>>,
+  pub readonly issued: ProofOnly<List<Plan>>,
 }
   claim @layers.size == @timetables.size
   claim every movie, numbers in @layers { @timetables[movie].is_enough(numbers.size, @max_gap) }
@@ -38,6 +38,7 @@ pub type Carousel {
     every plan in old @issued { @issued.has(plan) }
   }
   claim every method { @timetables == old @timetables and @max_gap == old @max_gap }
+  claim every method { @channel_count() == old @channel_count() }
   claim every method except [next_lineup] { @slot == old @slot }
 
 spec fn has_real_duty(channel: Channel, timetables: [Timetable]) -> Bool {
@@ -82,7 +83,8 @@ pub fn new(
 ) -> Carousel {
   require shares.size == timetables.size and shares.sum() <= channel_count
   require every movie, share in shares { timetables[movie].is_enough(share, max_gap) }
-  claim result.max_gap == max_gap and result.channels.size == channel_count
+  claim result.max_gap == max_gap and result.channel_count() == channel_count
+  claim result.timetables == timetables and result.slot == 0
 
   var channels = List<Channel>(), layers = List<List<Size>>()
   for movie, share in shares {
@@ -93,6 +95,8 @@ pub fn new(
   channels.grow_to(channel_count, Channel {})
   Carousel { slot: 0, max_gap, timetables, layers, channels, issued: proof_only([]) }
 }
+
+pub spec fn Carousel.channel_count(self) -> Int { @channels.size }
 
 pub fn Carousel.issue(edit self, movie: Size) -> Plan {
   require movie < @timetables.size
@@ -160,16 +164,19 @@ spec fn is_covered(segment: Int, legs: [Leg]) -> Bool {
 pub fn Carousel.next_lineup(edit self) -> Lineup {
   // Each slot is lined up just once, with one entry for each channel.
   claim result.slot == old @slot and @slot == result.slot + 1
-  claim result.airings.size == @channels.size
+  claim result.airings.size == @channel_count()
 
-  // Whatever any plan expects in this slot is on the channel that the plan named.
-  claim every plan in @issued {
-    every leg in plan.legs { delivers(result, plan, leg) }
-  }
+  // No plan is let down, however long ago it was issued.
+  claim every plan in @issued { result.serves(plan) }
 
   lineup = Lineup { slot: @slot, airings: @channels.map(channel => @airing_on(channel)) }
   @slot += 1
   lineup
+}
+
+// The lineup has all that the plan expects in its slot, on the channels that the plan named.
+pub spec fn Lineup.serves(self, plan: Plan) -> Bool {
+  every leg in plan.legs { delivers(self, plan, leg) }
 }
 
 spec fn delivers(lineup: Lineup, plan: Plan, leg: Leg) -> Bool {

@@ -55,6 +55,9 @@ fn main() -> u8 {
 
 // Returns true if it was canceled, and false if the socket failed.
 fn serve(socket: net.Socket, movies: [Movie], settings: Settings) -> Bool {
+  // Starting the station afresh would forget its plans.
+  claim station.new never called
+
   tasks.cancel_when(
     () => desk.serve(socket, movies, settings),
     () => transmitter.run(socket, movies, settings),

@@ -52,6 +52,15 @@ pub type Station {
   // However the channels are divided, every movie has enough of them.
   claim are_enough(@least_shares, @carousel.timetables, @carousel.max_gap)
   claim are_enough(@shares, @carousel.timetables, @carousel.max_gap)
+  claim @carousel.channel_count() == @settings.channel_count
+
+  // No plan is forgotten, no movie is recut, and no slot is skipped or repeated.
+  claim every method {
+    every plan in old @carousel.issued { @carousel.issued.has(plan) }
+  }
+  claim every method { @carousel.timetables == old @carousel.timetables }
+  claim every method { @settings == old @settings }
+  claim every method except [begin_slot] { @carousel.slot == old @carousel.slot }
 
 spec fn are_enough(counts: [Size], timetables: [Timetable], max_gap: Int) -> Bool {
   counts.size == timetables.size
@@ -60,6 +69,14 @@ spec fn are_enough(counts: [Size], timetables: [Timetable], max_gap: Int) -> Boo
 
 // Fails unless there are enough channels to keep every movie's wait within the limit.
 pub fn new(movies: [Movie], settings: Settings, now: MonotonicTime) -> Station {
+  claim if succeeds {
+    result.settings == settings
+      and result.carousel.timetables.size == movies.size
+      and every number, movie in movies {
+        result.carousel.timetables[number].segment_count == movie.segment_count
+      }
+  }
+
   max_gap = settings.max_wait / settings.slot_length - lead_slots
   timetables = movies.map(movie => timetable.new(movie.segment_count))
   var least_shares = List<Size>()
@@ -96,6 +113,10 @@ pub fn Station.visit_tables(edit self, edit visitor: Visitor) {
 // Notes that a slot has gone on the air, and returns the lineup of the one after it.
 pub fn Station.begin_slot(edit self, now: MonotonicTime) -> Lineup {
   claim result.slot == old @carousel.slot and @carousel.slot == result.slot + 1
+  claim result.airings.size == @settings.channel_count
+
+  // No plan that a cabin was ever given is let down, however the channels have been divided since.
+  claim every plan in old @carousel.issued { result.serves(plan) }
 
   @slot_began = now
   if now - @divided_at >= division_interval { @divide_channels(now) }
@@ -112,8 +133,16 @@ fn Station.divide_channels(edit self, now: MonotonicTime) {
 // Returns a plan, and the time until the movie begins to play.
 pub fn Station.admit(edit self, cabin: u16, movie: Size, now: MonotonicTime) -> (Plan, Duration) {
   require movie < @carousel.timetables.size
-  claim @carousel.slot == old @carousel.slot
   claim 0s < result.1 <= @settings.max_wait
+
+  // The plan is remembered, and all of its slots are still to be lined up, so each will serve it.
+  claim @carousel.issued.has(result.0) and result.0.start >= @carousel.slot
+
+  // It brings the whole of the movie that was asked for, each segment before it must play.
+  claim result.0.movie == movie
+  claim every segment in 0..@carousel.timetables[movie].segment_count {
+    result.0.supplies_in_time(segment)
+  }
 
   @popularity.note(cabin, movie, now)
   plan = @carousel.issue(movie)
