@@ -1,0 +1,138 @@
+// These tests follow plans by the clock, against the real main. The box and the cabins have sockets
+// of their own, since a scene's steps are too coarse to time a piece.
+import random
+import tasks
+import server/scenarios
+import /share/wire { Piece, Ticket }
+import ./main
+import ./watch/line { Line }
+
+with scenarios
+
+data Film { title: Text, contents: List<u8> }
+
+fn film(title: Str, size: Size) -> Film {
+  var rng = random.new(u64(size))
+  Film { title, contents: List.filled_by(size, _ => u8(rng.below(256))) }
+}
+
+fn with_server(films: [Film], options: Str, scenario: fn()) {
+  paths = films.map(one => "movies/{one.title}")
+  scenarios.run(
+    main.main,
+    settings: "--listen 127.0.0.1:8090 --movies movies {options}".words().list(),
+    files: List.filled_by(films.size, at => (paths[at][..], films[at].contents[..])),
+    scenario,
+  )
+}
+
+fn dial() -> Line { line.connect("127.0.0.1", 8090) }
+
+fn pass(time: Duration) { _ = tasks.sleep(time) }
+
+data Heard { at: MonotonicTime, piece: Piece }
+
+// Runs the scene while the box listens, for that long, and returns what the box heard.
+fn with_box<T: Owned>(duration: Duration, scene: concurrent fn() -> T) -> (List<Heard>, T) {
+  var box = dial()
+  expect box.ask(:subscribe) is :subscribed(_)
+  tasks.all(() => listen(edit box, Clock.monotonic() + duration), () => scene())
+}
+
+// It renews the subscription every ten seconds.
+fn listen(edit box: Line, end: MonotonicTime) -> List<Heard> {
+  var heard = List<Heard>()
+  while Clock.monotonic() < end {
+    renews_at = min(Clock.monotonic() + 10s, end)
+    while box.receive(renews_at) is some(datagram) {
+      if wire.decode_reply(datagram)?.answer is some(:token(token)) { box.use_token(token) }
+      if wire.decode_piece(datagram) is some(piece) {
+        heard.push(Heard { at: Clock.monotonic(), piece })
+      }
+    }
+
+    box.send(:subscribe)
+  }
+
+  heard
+}
+
+// A cabin that has been given its plan. It's written from PROTOCOL.md's words.
+data Cabin { film: Film, ticket: Ticket, told_at: MonotonicTime }
+
+fn join(wanted: Film, number: u16 = 1) -> Cabin {
+  var cabin = dial()
+  :plan(ticket) = cabin.ask(:plan(number, wanted.title)) else panic("no plan")
+  Cabin { film: wanted, ticket, told_at: Clock.monotonic() }
+}
+
+fn Cabin.plays_at(self, segment: Int) -> MonotonicTime {
+  @told_at + Duration.from_ms(@ticket.wait_ms + segment * @ticket.slot_ms)
+}
+
+// Returns the pieces of each segment in turn. The cabin tunes in when it's told its plan.
+fn Cabin.received(self, heard: [Heard]) -> List<List<Heard>> {
+  var segments = List<List<Heard>>()
+  for leg in @ticket.legs {
+    expect leg.first_segment == segments.size
+    var steps = List.filled(leg.segment_count, List<Heard>())
+    for one in heard {
+      step = Int(one.piece.slot) - Int(@ticket.start_slot)
+      is_mine = one.piece.channel == leg.channel and 0 <= step < leg.segment_count
+      if is_mine and one.at > @told_at { steps[step].push(one) }
+    }
+
+    segments.append(steps)
+  }
+
+  segments
+}
+
+// The whole movie comes, each piece before its segment has to play, and the buffer is enough.
+fn Cabin.expect_to_watch(self, heard: [Heard]) {
+  segments = @received(heard)
+  expect segments.join([]).flat_map(one => one.piece.bytes) == @film.contents
+  for number, pieces in segments {
+    for one in pieces { expect one.at - @plays_at(number) < 0s }
+  }
+
+  expect @most_bytes_held(segments) <= @ticket.buffer_bytes
+}
+
+// A segment takes up all of its room from when its first piece comes until it has been played.
+fn Cabin.most_bytes_held(self, segments: [List<Heard>]) -> Int {
+  var changes = List<(MonotonicTime, Int)>(), held = 0, most = 0
+  for number, pieces in segments {
+    size = Int(pieces[0].piece.segment_size)
+    changes.push((pieces[0].at, size))
+    changes.push((@plays_at(number + 1), -size))
+  }
+
+  for (_, change) in changes.sorted() {
+    held += change
+    most = max(most, held)
+  }
+
+  most
+}
+
+// It has five segments of ten pieces, and a sixth of two.
+const poseidon = film("poseidon", 71_500)
+
+fn with_poseidon(slot: Duration, scenario: fn()) {
+  with_server([poseidon], "--segment-bytes 14000 --channels 2 --slot {slot}", scenario)
+}
+
+test "plans hold by the clock for slots of any length, and segments of many pieces" {
+  slot = each(10ms, 30ms, 200ms, 1s, 7s)
+  with_poseidon(slot, () => {
+    // They join at different points of a slot, all through the timetable's round of eight.
+    (heard, cabins) = with_box(slot * 22 + 1s, () => List.filled_by(12, _ => {
+      cabin = join(poseidon)
+      pass(slot * 7 / 10)
+      cabin
+    }))
+
+    for cabin in cabins { cabin.expect_to_watch(heard) }
+  })
+}
