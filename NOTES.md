@@ -22,6 +22,6 @@
 - It won't start with no movies, an empty one, too few channels for `--max-wait`, or a `--max-wait` that even 10 channels can't meet. It says which, and exits with 1.
 - `--channels` times `--segment-bytes` may be at most 1 GiB, since two slots are kept in memory. A bad option exits with 2.
 - A segment that has changed on disk or can't be read isn't sent. Its channel is silent for that slot, and the log says so.
-- If the server falls more than 100 ms behind, it puts the whole timetable off by that delay, and logs it. No segment is skipped, but every wait and every playing movie is held up by as much.
+- If the server falls more than 100 ms behind, it puts the whole timetable off by that delay, and logs it. No segment is skipped, but every playing movie, and every wait that was already told, is held up by as much.
 - A subscription lasts 30 seconds unless it's renewed.
 - A lost piece isn't sent again on request. `watch` leaves its segment out, says so, and exits with 1 at the end.

@@ -98,16 +98,17 @@ pub fn new(
 
 pub spec fn Carousel.channel_count(self) -> Int { @channels.size }
 
-pub fn Carousel.issue(edit self, movie: Size) -> Plan {
+// The plan doesn't start in the next `skipped_slots` slots.
+pub fn Carousel.issue(edit self, movie: Size, skipped_slots: Size = 0) -> Plan {
   require movie < @timetables.size
   claim result.movie == movie and @issued == old @issued + [result]
 
   // The plan starts soon, and has each segment arrive before it must play.
-  claim @slot <= result.start < @slot + @max_gap
+  claim 0 <= result.start - (@slot + skipped_slots) < @max_gap
   claim every segment in 0..@timetables[movie].segment_count { result.supplies_in_time(segment) }
 
   timetable = @timetables[movie]
-  start = timetable.next_start(@layers[movie].size, @slot)
+  start = timetable.next_start(@layers[movie].size, @slot + skipped_slots)
   plan = Plan { movie, start, legs: legs_from(start, timetable, @layers[movie]) }
   book(edit @channels, plan)
   @issued = proof_only(@issued + [plan])

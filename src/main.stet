@@ -11,7 +11,8 @@ import shared_state
 import tasks
 import ./desk
 import ./library { Movie, SegmentSize }
-import ./station { ChannelCount, MaxWait, Settings, Shared, SlotLength, Station }
+import ./pace { SlotLength }
+import ./station { ChannelCount, MaxWait, Settings, Shared, Station }
 import ./transmitter
 
 // Two slots are in memory at a time.

@@ -5,35 +5,54 @@
 // box would drop, and skipping would break plans, so the whole timetable is put off instead.
 const max_catch_up = 100ms
 
-pub type Pace { slot_length: Duration, slot_began: MonotonicTime, put_off: Duration = 0s }
+pub type SlotLength = Duration
+  where 10ms <= it <= 1m and it == it.round_down(1ms), "must be whole milliseconds, from 10ms to 1m"
 
-pub fn new(slot_length: Duration, now: MonotonicTime) -> Pace {
-  Pace { slot_length, slot_began: now }
+// - `slot_began`: when the slot that's on the air was due to begin.
+// - `due`: how far into that slot the transmitter's next job is due.
+// - `put_off`: how far the timetable has been put off in all.
+pub type Pace {
+  pub readonly slot_length: SlotLength,
+  pub readonly slot_began: MonotonicTime,
+  pub readonly due: Duration,
+  pub readonly put_off: Duration = 0s,
 }
 
-// Returns how long to wait for one of the slot's rounds of pieces. They're spread over nine tenths
-// of the slot, which leaves the rest for the last piece to reach the cabin.
+// The next slot is due at once.
+pub fn new(slot_length: SlotLength, now: MonotonicTime) -> Pace {
+  Pace { slot_length, slot_began: now - slot_length, due: slot_length }
+}
+
+// Notes that the last job is done, and returns how long to wait for one of the slot's rounds of
+// pieces. They're spread over nine tenths of the slot, which leaves the rest for the last piece to
+// reach the cabin.
 pub fn Pace.until_round(edit self, round: Int, rounds: Int, now: MonotonicTime) -> Duration {
   require 0 <= round < rounds
 
   @until(@slot_length * (9 * round) / (10 * rounds), now)
 }
 
-// Moves on to the next slot, and returns how long to wait for it.
-pub fn Pace.until_next_slot(edit self, now: MonotonicTime) -> Duration {
+// Notes that the last job is done, and returns how long to wait for the next slot.
+pub fn Pace.until_next_slot(edit self, now: MonotonicTime) -> Duration { @until(@slot_length, now) }
+
+pub fn Pace.begin_slot(edit self, now: MonotonicTime) {
+  @keep_up(now)
   @slot_began += @slot_length
-  @until(0s, now)
+  @due = 0s
 }
 
-// Returns how far the timetable has been put off since this was last called.
-pub fn Pace.take_delay(edit self) -> Duration { replace(edit @put_off, 0s) }
-
-fn Pace.until(edit self, offset: Duration, now: MonotonicTime) -> Duration {
-  late = now - (@slot_began + offset)
+// Puts the timetable off if the job that's due is too late to be made up.
+pub fn Pace.keep_up(edit self, now: MonotonicTime) {
+  late = now - @slot_began - @due
   if late > max_catch_up {
     @slot_began += late
     @put_off += late
   }
+}
 
-  max(-late, 0s)
+// A job is judged when it's done, since the server can be held up while it sleeps or sends.
+fn Pace.until(edit self, due: Duration, now: MonotonicTime) -> Duration {
+  @keep_up(now)
+  @due = due
+  max(due - (now - @slot_began), 0s)
 }

@@ -2,7 +2,7 @@
 // of their own, since a scene's steps are too coarse to time a piece.
 import random
 import tasks
-import server/scenarios
+import server/scenarios { checkpoint, main_host }
 import /share/wire { Piece, Ticket }
 import ./main
 import ./watch/line { Line }
@@ -134,5 +134,44 @@ test "plans hold by the clock for slots of any length, and segments of many piec
     }))
 
     for cabin in cabins { cabin.expect_to_watch(heard) }
+  })
+}
+
+test "a cabin that asks during or after a hold-up is told the right wait" {
+  slot = each(10ms, 200ms, 1s)
+  (begins, lasts) = (slot * each(1, 5, 9) / 10, each(60ms, 101ms, 700ms, 5s))
+  with_poseidon(slot, () => {
+    (heard, cabins) = with_box(lasts + slot * 18 + 1s, () => {
+      pass(slot * 2 + begins)
+      main_host().pause(lasts)
+      pass(lasts - 1ms)
+      List.filled_by(4, _ => {
+        cabin = join(poseidon)
+        pass(slot / 5)
+        cabin
+      })
+    })
+
+    for cabin in cabins { cabin.expect_to_watch(heard) }
+  })
+}
+
+// Holds the server up, from `ahead` before the cabin's wait is over.
+fn watch_through_hold_up(slot: Duration, ahead: Duration, lasts: Duration) -> (List<Heard>, Cabin) {
+  with_box(lasts + slot * 14 + 1s, () => {
+    cabin = join(poseidon)
+    pass(cabin.plays_at(0) - ahead - Clock.monotonic())
+    main_host().pause(lasts)
+    cabin
+  })
+}
+
+test "a hold-up just before a slot's last piece is logged, and delays the movie by no more" {
+  with_poseidon(1s, () => {
+    // The last piece is due 190 ms before the slot ends, so it's 245 ms late.
+    since = checkpoint()
+    (heard, cabin) = watch_through_hold_up(1s, ahead: 195ms, lasts: 250ms)
+    expect since.log_lines().size == 1 and since.was_logged("put the timetable off by 245ms")
+    Cabin { ..cabin, told_at: cabin.told_at + 245ms }.expect_to_watch(heard)
   })
 }

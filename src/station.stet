@@ -4,6 +4,7 @@ import error
 import shared_state { SharedState, Visitor }
 import ./carousel { Carousel, Lineup }
 import ./library { Movie }
+import ./pace { Pace, SlotLength }
 import ./plan { Plan }
 import ./popularity { Popularity }
 import ./shares
@@ -18,9 +19,6 @@ const lead_slots = 2
 const division_interval = 1m
 
 pub type ChannelCount = Int where 1 <= it <= 1024
-
-pub type SlotLength = Duration
-  where 10ms <= it <= 1m and it == it.round_down(1ms), "must be whole milliseconds, from 10ms to 1m"
 
 pub type MaxWait = Duration where 0s < it <= 24h
 
@@ -40,7 +38,7 @@ pub type Station {
   pub readonly settings: Settings,
   pub readonly carousel: Carousel,
   pub subscriptions: Subscriptions,
-  slot_began: MonotonicTime,
+  pub readonly pace: Pace,
   popularity: Popularity,
   least_shares: List<Size>,
   shares: List<Size>,
@@ -98,7 +96,7 @@ pub fn new(movies: [Movie], settings: Settings, now: MonotonicTime) -> Station {
     settings,
     carousel: carousel.new(timetables, first_shares, settings.channel_count, max_gap),
     subscriptions: subscriptions.new(),
-    slot_began: now,
+    pace: pace.new(settings.slot_length, now),
     popularity: popularity.new(),
     least_shares,
     shares: first_shares,
@@ -118,10 +116,20 @@ pub fn Station.begin_slot(edit self, now: MonotonicTime) -> Lineup {
   // No plan that a cabin was ever given is let down, however the channels have been divided since.
   claim every plan in old @carousel.issued { result.serves(plan) }
 
-  @slot_began = now
+  @pace.begin_slot(now)
   if now - @divided_at >= division_interval { @divide_channels(now) }
   @carousel.reassign(@shares)
   @carousel.next_lineup()
+}
+
+pub fn Station.until_round(edit self, round: Int, rounds: Int, now: MonotonicTime) -> Duration {
+  require 0 <= round < rounds
+
+  @pace.until_round(round, rounds, now)
+}
+
+pub fn Station.until_next_slot(edit self, now: MonotonicTime) -> Duration {
+  @pace.until_next_slot(now)
 }
 
 fn Station.divide_channels(edit self, now: MonotonicTime) {
@@ -145,11 +153,14 @@ pub fn Station.admit(edit self, cabin: u16, movie: Size, now: MonotonicTime) -> 
   }
 
   @popularity.note(cabin, movie, now)
-  plan = @carousel.issue(movie)
-  slots = plan.play_slot(0) - @carousel.slot + lead_slots
 
-  // A slot that overruns puts off all the later ones.
-  elapsed = (now - @slot_began).clamp(0s, @settings.slot_length)
+  // After a hold-up, a request may be answered before the transmitter has noticed it.
+  @pace.keep_up(now)
+  elapsed = max(now - @pace.slot_began, 0s)
+
+  // Slots that are overdue go out in a burst, which would leave the cabin no time to tune in.
+  plan = @carousel.issue(movie, skipped_slots: elapsed / @settings.slot_length)
+  slots = plan.play_slot(0) - @carousel.slot + lead_slots
   (plan, @settings.slot_length * slots - elapsed)
 }
 

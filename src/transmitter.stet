@@ -5,7 +5,6 @@ import tasks
 import /share/wire { Piece }
 import ./carousel { Airing, Lineup }
 import ./library { Movie, Segment }
-import ./pace { Pace }
 import ./station { Settings, Shared }
 
 // A segment that has been read and checked, with its place in the timetable.
@@ -13,20 +12,19 @@ data Cue { slot: Size, channel: Size, airing: Airing, segment: Segment }
 
 // Returns once it's canceled.
 pub fn run(socket: net.Socket, movies: [Movie], settings: Settings) {
-  var pace = pace.new(settings.slot_length, Clock.monotonic()), on_air = List<Cue>()
-  loop {
+  var on_air = List<Cue>(), logged = 0s
+  while not tasks.is_canceled() {
     lineup = shared_state.change(Shared, (state, _) => state.begin_slot(Clock.monotonic()))
-    (_, upcoming) = tasks.all(
-      () => send_slot(socket, settings, on_air, edit pace),
-      () => read_slot(movies, lineup),
-    )
-    on_air = upcoming
-    if tasks.sleep(pace.until_next_slot(Clock.monotonic())) is not :woke { return }
-
-    delay = pace.take_delay()
-    if delay > 0s {
-      Log.line("fell behind, and put the timetable off by {delay}")
+    put_off = shared_state.read(Shared, state => state.pace.put_off)
+    if put_off > logged {
+      Log.line("fell behind, and put the timetable off by {put_off - logged}")
     }
+
+    logged = put_off
+
+    (_, upcoming) =
+      tasks.all(() => send_slot(socket, settings, on_air), () => read_slot(movies, lineup))
+    on_air = upcoming
   }
 }
 
@@ -48,12 +46,15 @@ fn read_slot(movies: [Movie], lineup: Lineup) -> List<Cue> {
   cues
 }
 
-// Each round has the next piece of every channel's segment.
-fn send_slot(socket: net.Socket, settings: Settings, cues: [Cue], edit pace: Pace) {
-  largest = cues.map(cue => cue.segment.bytes.size).max() else return
+// Returns when the next slot is due. Each round has the next piece of every channel's segment.
+fn send_slot(socket: net.Socket, settings: Settings, cues: [Cue]) {
+  largest = cues.map(cue => cue.segment.bytes.size).max() else 0
   rounds = largest.ceil_div(wire.max_piece_size)
   for round in 0..rounds {
-    if tasks.sleep(pace.until_round(round, rounds, Clock.monotonic())) is not :woke { return }
+    pause =
+      shared_state.change(Shared, (state, _) => state.until_round(round, rounds, Clock.monotonic()))
+    if tasks.sleep(pause) is not :woke { return }
+
     boxes = shared_state.read(Shared, state => state.subscriptions.current(Clock.monotonic()))
     if boxes.is_empty() { continue }
 
@@ -64,6 +65,9 @@ fn send_slot(socket: net.Socket, settings: Settings, cues: [Cue], edit pace: Pac
     // A piece that can't be sent is lost, as it might be on the network.
     for box in boxes { _ = Udp.reply_all(socket, box, bytes, sizes) }
   }
+
+  rest = shared_state.change(Shared, (state, _) => state.until_next_slot(Clock.monotonic()))
+  _ = tasks.sleep(rest)
 }
 
 // Returns none if the segment ends before `offset`.
