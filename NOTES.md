@@ -3,6 +3,7 @@
 ## Open questions
 - **How short is "a short wait"?** SPEC.md gives no number, so the operator sets one with `--max-wait`, which is 10 minutes by default. The server won't start unless it has the channels to keep to that for every movie.
 - **Should a plan outlive a restart?** Today it doesn't. A restart loses packets in any case, and SPEC.md promises nothing then. Every plan and piece names its run of the server, so a cabin can tell, and ask again.
+- **What if the server itself is held up?** Nothing can then send a piece on time, so rule 1 is taken to allow for a delay of 100 ms. A longer one is logged, and playing movies stall for as long. Allowing for more would lengthen every wait by as much.
 - **Who may subscribe?** SPEC.md speaks of one distribution box, so only the address in `--box` may. Anyone who can reach the server may ask for a plan, under any cabin's number.
 
 ## Rules that must always hold
@@ -22,6 +23,7 @@
 - It won't start with no movies, an empty one, too few channels for `--max-wait`, or a `--max-wait` that even 10 channels can't meet. It says which, and exits with 1.
 - `--channels` times `--segment-bytes` may be at most 1 GiB, since two slots are kept in memory. A bad option exits with 2.
 - A segment that has changed on disk or can't be read isn't sent. Its channel is silent for that slot, and the log says so.
+- A delay of up to 100 ms makes no piece late, whatever the slot's length. PROTOCOL.md's grace sees to that, and counts toward `--max-wait`.
 - If the server falls more than 100 ms behind, it puts the whole timetable off by that delay, and logs it. No segment is skipped, but every playing movie, and every wait that was already told, is held up by as much.
 - A subscription lasts 30 seconds unless it's renewed.
 - A lost piece isn't sent again on request. `watch` leaves its segment out, says so, and exits with 1 at the end.

@@ -5,6 +5,7 @@ import shared_state
 import tasks
 import /share/wire { Answer, Lease, Listing, Reply, Request, Ticket }
 import ./library { Movie }
+import ./pace
 import ./station { Settings, Shared }
 import ./subscriptions
 import ./tokens { Tokens }
@@ -73,13 +74,14 @@ fn Desk.plan(self, cabin: u16, title: Str, now: MonotonicTime) -> Answer {
   number = @movies.find_where(movie => movie.title == title) else return :refused(:no_such_movie)
   movie = @movies[number]
   (plan, wait) = shared_state.change(Shared, (state, _) => state.admit(cabin, number, now))
+  buffer_segments = plan.buffer_segments(lag: pace.grace_slots(@settings.slot_length))
   :plan(Ticket {
     run: @settings.run,
     movie: u16(plan.movie),
     start_slot: u64(plan.start),
     slot_ms: u32(@settings.slot_length.ms()),
     wait_ms: u32(wait.round_up(1ms).ms()),
-    buffer_bytes: u64(min(plan.buffer_segments() * movie.segment_size, movie.size)),
+    buffer_bytes: u64(min(buffer_segments * movie.segment_size, movie.size)),
     legs: plan.legs.map(leg => wire.Leg {
       channel: u16(leg.channel),
       first_segment: u32(leg.first),

@@ -95,6 +95,8 @@ test "the server won't start unless it can keep to the longest wait" {
       ("--channels 2 --max-wait 10s", "need 3 channels"),
       ("--max-wait 2999ms", "needs a --max-wait of at least 3s"),
       ("--max-wait 1ms", "needs a --max-wait of at least 3s"),
+      ("--slot 200ms --max-wait 679ms", "needs a --max-wait of at least 680ms"),
+      ("--slot 10ms --max-wait 1ms", "needs a --max-wait of at least 129ms"),
     )
     ended = run_command("--listen 127.0.0.1:8090 --movies movies --segment-bytes 100 {limits}")
     expect ended.exit_code == 1 and ended.stderr.contains(reason)

@@ -8,6 +8,16 @@ const max_catch_up = 100ms
 pub type SlotLength = Duration
   where 10ms <= it <= 1m and it == it.round_down(1ms), "must be whole milliseconds, from 10ms to 1m"
 
+// Returns how long after its slot is over a segment begins to play. The slot's idle last tenth has
+// to cover any delay that's made up, and this adds what a short slot's tenth lacks.
+pub fn grace(slot_length: SlotLength) -> Duration {
+  max(max_catch_up - slot_length / 10, 0s).round_up(1ms)
+}
+
+pub fn grace_slots(slot_length: SlotLength) -> Size {
+  grace(slot_length).ms().ceil_div(slot_length.ms())
+}
+
 // - `slot_began`: when the slot that's on the air was due to begin.
 // - `due`: how far into that slot the transmitter's next job is due.
 // - `put_off`: how far the timetable has been put off in all.

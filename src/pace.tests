@@ -39,3 +39,11 @@ test "a late last round counts, even if the next slot could begin nearly on time
   expect pace.until_next_slot(start + 1050ms) == 400ms
   expect pace.put_off == 450ms
 }
+
+test grace {
+  10ms  => 99ms
+  200ms => 80ms
+  999ms => 1ms
+  1s    => 0s
+  1m    => 0s
+}

@@ -20,19 +20,20 @@ pub spec fn Plan.supplies_in_time(self, segment: Size) -> Bool {
   }
 }
 
-// How many segments the cabin holds in this slot, counting those that are arriving or playing.
-spec fn Plan.held_in(self, slot: Int) -> Int {
-  arrived(@legs, max(slot - @start + 1, 0)) - max(slot - @play_slot(0), 0)
+// How many segments the cabin holds in this slot, counting those that are arriving or playing, if
+// it plays them up to `lag` slots late.
+spec fn Plan.held_in(self, slot: Int, lag: Int) -> Int {
+  arrived(@legs, max(slot - @start + 1, 0)) - max(slot - lag - @play_slot(0), 0)
 }
 
 spec fn arrived(legs: [Leg], slots: Int) -> Int { legs.sum(leg => min(leg.size(), slots)) }
 
 // Returns the most segments that the cabin will hold at once. The buffer grows until only the
 // longest leg is left, and from then on a segment is played for each one that arrives.
-pub fn Plan.buffer_segments(self) -> Int {
-  claim every slot: Size { @held_in(slot) <= result }
+pub fn Plan.buffer_segments(self, lag: Size = 0) -> Int {
+  claim every slot: Size { @held_in(slot, lag) <= result }
 
   total = @legs.sum(leg => leg.size())
   longest = @legs.max_by(leg => leg.size()) else return 0
-  min(total, total - longest.size() + 2)
+  min(total, total - longest.size() + 2 + lag)
 }

@@ -5,6 +5,7 @@ import tasks
 import server/scenarios { checkpoint, main_host }
 import /share/wire { Piece, Ticket }
 import ./main
+import ./pace
 import ./watch/line { Line }
 
 with scenarios
@@ -173,5 +174,21 @@ test "a hold-up just before a slot's last piece is logged, and delays the movie 
     (heard, cabin) = watch_through_hold_up(1s, ahead: 195ms, lasts: 250ms)
     expect since.log_lines().size == 1 and since.was_logged("put the timetable off by 245ms")
     Cabin { ..cabin, told_at: cabin.told_at + 245ms }.expect_to_watch(heard)
+  })
+}
+
+test "a hold-up that isn't logged makes no piece late" {
+  slot = each(10ms, 33ms, 200ms, 999ms, 1s)
+
+  // A sleep can overrun by a millisecond, so 99 ms is the longest that's sure to be made up.
+  lasts = each(90ms, 99ms)
+
+  // It begins just before segment 0's last piece, in the middle of its slot, or before its first.
+  ahead = pace.grace(slot) + (slot * each(20, 50, 101) / 100).round_up(1ms)
+  with_poseidon(slot, () => {
+    since = checkpoint()
+    (heard, cabin) = watch_through_hold_up(slot, ahead, lasts)
+    expect since.log_lines().is_empty()
+    cabin.expect_to_watch(heard)
   })
 }

@@ -32,6 +32,11 @@ pub data Settings {
   max_wait: MaxWait,
 }
 
+// Returns the longest wait for a movie that starts once in every `gap` slots.
+fn Settings.longest_wait(self, gap: Int) -> Duration {
+  @slot_length * (gap + lead_slots) + pace.grace(@slot_length)
+}
+
 pub shared port Shared = SharedState<Station>
 
 pub type Station {
@@ -45,7 +50,7 @@ pub type Station {
   divided_at: MonotonicTime,
 }
   claim (@carousel.max_gap + lead_slots) * @settings.slot_length.micros()
-    <= @settings.max_wait.micros()
+    <= (@settings.max_wait - pace.grace(@settings.slot_length)).micros()
 
   // However the channels are divided, every movie has enough of them.
   claim are_enough(@least_shares, @carousel.timetables, @carousel.max_gap)
@@ -75,12 +80,13 @@ pub fn new(movies: [Movie], settings: Settings, now: MonotonicTime) -> Station {
       }
   }
 
-  max_gap = settings.max_wait / settings.slot_length - lead_slots
+  time_for_slots = settings.max_wait - pace.grace(settings.slot_length)
+  max_gap = time_for_slots.micros().floor_div(settings.slot_length.micros()) - lead_slots
   timetables = movies.map(movie => timetable.new(movie.segment_count))
   var least_shares = List<Size>()
   for number, movie in movies {
     least_shares.push(shares.least(timetables[number], max_gap) else {
-      shortest = settings.slot_length * (timetables[number].shortest_gap() + lead_slots)
+      shortest = settings.longest_wait(timetables[number].shortest_gap())
       fail error.other("{movie.title} needs a --max-wait of at least {shortest}")
     })
   }
@@ -161,11 +167,11 @@ pub fn Station.admit(edit self, cabin: u16, movie: Size, now: MonotonicTime) -> 
   // Slots that are overdue go out in a burst, which would leave the cabin no time to tune in.
   plan = @carousel.issue(movie, skipped_slots: elapsed / @settings.slot_length)
   slots = plan.play_slot(0) - @carousel.slot + lead_slots
-  (plan, @settings.slot_length * slots - elapsed)
+  (plan, @settings.slot_length * slots - elapsed + pace.grace(@settings.slot_length))
 }
 
 pub fn Station.channels_of(self, movie: Size) -> Size { @carousel.layers[movie].size }
 
 pub fn Station.longest_wait(self, movie: Size) -> Duration {
-  @settings.slot_length * (@carousel.timetables[movie].gap(@channels_of(movie)) + lead_slots)
+  @settings.longest_wait(@carousel.timetables[movie].gap(@channels_of(movie)))
 }
