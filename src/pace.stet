@@ -11,10 +11,15 @@ pub type SlotLength = Duration
 // Returns how long after its slot is over a segment begins to play. The slot's idle last tenth has
 // to cover any delay that's made up, and this adds what a short slot's tenth lacks.
 pub fn grace(slot_length: SlotLength) -> Duration {
+  claim 0s <= result < 100ms and result.micros() % 1000 == 0
+  claim if slot_length >= 1s { result == 0s }
+
   max(max_catch_up - slot_length / 10, 0s).round_up(1ms)
 }
 
 pub fn grace_slots(slot_length: SlotLength) -> Size {
+  claim result * slot_length.micros() >= grace(slot_length).micros()
+
   grace(slot_length).ms().ceil_div(slot_length.ms())
 }
 
@@ -26,6 +31,25 @@ pub type Pace {
   pub readonly slot_began: MonotonicTime,
   pub readonly due: Duration,
   pub readonly put_off: Duration = 0s,
+}
+  claim 0s <= @due <= @slot_length
+
+  // A round of pieces can be 100 ms late, and still be sent before its segments play.
+  claim if @is_sending() { @due + 100ms < @slot_length + grace(@slot_length) }
+
+// The job that's due is a round of pieces, and not the next slot.
+pub spec fn Pace.is_sending(self) -> Bool { @due < @slot_length }
+
+// No segment of the slot that's on the air has begun to play yet.
+pub spec fn Pace.is_in_time(self, now: MonotonicTime) -> Bool {
+  now - @slot_began < @slot_length + grace(@slot_length)
+}
+
+// The slot on the air began at least `step` after the earlier one did, and whatever it's later than
+// that has been added to `put_off`.
+pub spec fn Pace.follows(self, earlier: Pace, step: Duration) -> Bool {
+  @slot_began >= earlier.slot_began + step
+    and @put_off >= earlier.put_off + (@slot_began - earlier.slot_began - step)
 }
 
 // The next slot is due at once.
@@ -39,11 +63,17 @@ pub fn new(slot_length: SlotLength, now: MonotonicTime) -> Pace {
 pub fn Pace.until_round(edit self, round: Int, rounds: Int, now: MonotonicTime) -> Duration {
   require 0 <= round < rounds
 
-  @until(@slot_length * (9 * round) / (10 * rounds), now)
+  @keep_up(now)
+  @due = @slot_length * (9 * round) / (10 * rounds)
+  @until_due(now)
 }
 
 // Notes that the last job is done, and returns how long to wait for the next slot.
-pub fn Pace.until_next_slot(edit self, now: MonotonicTime) -> Duration { @until(@slot_length, now) }
+pub fn Pace.until_next_slot(edit self, now: MonotonicTime) -> Duration {
+  @keep_up(now)
+  @due = @slot_length
+  @until_due(now)
+}
 
 pub fn Pace.begin_slot(edit self, now: MonotonicTime) {
   @keep_up(now)
@@ -51,8 +81,12 @@ pub fn Pace.begin_slot(edit self, now: MonotonicTime) {
   @due = 0s
 }
 
-// Puts the timetable off if the job that's due is too late to be made up.
+// Puts the timetable off if the job that's due is too late to be made up. A job is judged when it's
+// done, since the server can be held up while it sleeps or sends.
 pub fn Pace.keep_up(edit self, now: MonotonicTime) {
+  claim now - @slot_began <= @due + 100ms
+  claim if now - old @slot_began <= @due + 100ms { self == old self }
+
   late = now - @slot_began - @due
   if late > max_catch_up {
     @slot_began += late
@@ -60,9 +94,4 @@ pub fn Pace.keep_up(edit self, now: MonotonicTime) {
   }
 }
 
-// A job is judged when it's done, since the server can be held up while it sleeps or sends.
-fn Pace.until(edit self, due: Duration, now: MonotonicTime) -> Duration {
-  @keep_up(now)
-  @due = due
-  max(due - (now - @slot_began), 0s)
-}
+fn Pace.until_due(self, now: MonotonicTime) -> Duration { max(@due - (now - @slot_began), 0s) }

@@ -56,6 +56,7 @@ pub type Station {
   claim are_enough(@least_shares, @carousel.timetables, @carousel.max_gap)
   claim are_enough(@shares, @carousel.timetables, @carousel.max_gap)
   claim @carousel.channel_count() == @settings.channel_count
+  claim @pace.slot_length == @settings.slot_length
 
   // No plan is forgotten, no movie is recut, and no slot is skipped or repeated.
   claim every method {
@@ -64,6 +65,15 @@ pub type Station {
   claim every method { @carousel.timetables == old @carousel.timetables }
   claim every method { @settings == old @settings }
   claim every method except [begin_slot] { @carousel.slot == old @carousel.slot }
+
+  // No slot's time is ever brought forward, or put back without that being counted for the log.
+  claim every method except [begin_slot] { @pace.follows(old @pace, 0s) }
+
+// The microseconds from `now` until a slot begins, unless the timetable is put off meanwhile.
+spec fn Station.until_slot(self, slot: Int, now: MonotonicTime) -> Int {
+  on_air = @carousel.slot - lead_slots
+  (slot - on_air) * @settings.slot_length.micros() - (now - @pace.slot_began).micros()
+}
 
 spec fn are_enough(counts: [Size], timetables: [Timetable], max_gap: Int) -> Bool {
   counts.size == timetables.size
@@ -117,6 +127,7 @@ pub fn Station.visit_tables(edit self, edit visitor: Visitor) {
 // Notes that a slot has gone on the air, and returns the lineup of the one after it.
 pub fn Station.begin_slot(edit self, now: MonotonicTime) -> Lineup {
   claim result.slot == old @carousel.slot and @carousel.slot == result.slot + 1
+  claim @pace.follows(old @pace, @settings.slot_length)
   claim result.airings.size == @settings.channel_count
 
   // No plan that a cabin was ever given is let down, however the channels have been divided since.
@@ -130,11 +141,18 @@ pub fn Station.begin_slot(edit self, now: MonotonicTime) -> Lineup {
 
 pub fn Station.until_round(edit self, round: Int, rounds: Int, now: MonotonicTime) -> Duration {
   require 0 <= round < rounds
+  claim @pace.is_sending()
+
+  // The round before this one was sent in time, by the timetable as it now stands.
+  claim if (old @pace).is_sending() { @pace.is_in_time(now) }
 
   @pace.until_round(round, rounds, now)
 }
 
 pub fn Station.until_next_slot(edit self, now: MonotonicTime) -> Duration {
+  // The slot's last round was sent in time, by the timetable as it now stands.
+  claim if (old @pace).is_sending() { @pace.is_in_time(now) }
+
   @pace.until_next_slot(now)
 }
 
@@ -147,7 +165,28 @@ fn Station.divide_channels(edit self, now: MonotonicTime) {
 // Returns a plan, and the time until the movie begins to play.
 pub fn Station.admit(edit self, cabin: u16, movie: Size, now: MonotonicTime) -> (Plan, Duration) {
   require movie < @carousel.timetables.size
-  claim 0s < result.1 <= @settings.max_wait
+  claim @settings.slot_length * 2 < result.1 <= @settings.max_wait
+
+  // The wait is up exactly when the slot in which segment 0 plays has begun, and its grace is over.
+  // The condition only rules out a clock that goes backward.
+  claim if now >= old @pace.slot_began {
+    result.1.micros()
+      == @until_slot(result.0.play_slot(0), now) + pace.grace(@settings.slot_length).micros()
+  }
+
+  // No segment plays until the slot that brings it is over, with its grace.
+  claim if now >= old @pace.slot_began {
+    every leg in result.0.legs {
+      every segment in leg.first..leg.end {
+        @until_slot(result.0.arrival_slot(leg, segment) + 1, now)
+            + pace.grace(@settings.slot_length).micros()
+          <= result.1.micros() + segment * @settings.slot_length.micros()
+      }
+    }
+  }
+
+  // The cabin has a whole slot to tune in, however far behind the server is.
+  claim @until_slot(result.0.start, now) > @settings.slot_length.micros()
 
   // The plan is remembered, and all of its slots are still to be lined up, so each will serve it.
   claim @carousel.issued.has(result.0) and result.0.start >= @carousel.slot
