@@ -5,8 +5,7 @@ import shared_state
 import tasks
 import /share/wire { Answer, Lease, Listing, Reply, Request, Ticket }
 import ./library { Movie }
-import ./pace
-import ./station { Settings, Shared }
+import ./station { Admission, Settings, Shared }
 import ./subscriptions
 import ./tokens { Tokens }
 
@@ -63,7 +62,7 @@ fn Desk.listing(self, number: Size) -> Answer {
   movie = @movies.get(number) else return :refused(:no_such_movie)
   shared_state.read(Shared, state => :listing(Listing {
     movie_count: u16(@movies.size),
-    size: u64(movie.size),
+    size: u64(movie.cut.size),
     channels: u8(state.channels_of(number)),
     longest_wait_ms: u32(state.longest_wait(number).ms()),
     title: movie.title,
@@ -72,16 +71,15 @@ fn Desk.listing(self, number: Size) -> Answer {
 
 fn Desk.plan(self, cabin: u16, title: Str, now: MonotonicTime) -> Answer {
   number = @movies.find_where(movie => movie.title == title) else return :refused(:no_such_movie)
-  movie = @movies[number]
-  (plan, wait) = shared_state.change(Shared, (state, _) => state.admit(cabin, number, now))
-  buffer_segments = plan.buffer_segments(lag: pace.grace_slots(@settings.slot_length))
+  Admission { plan, wait, buffer_bytes } =
+    shared_state.change(Shared, (state, _) => state.admit(cabin, number, now))
   :plan(Ticket {
     run: @settings.run,
     movie: u16(plan.movie),
     start_slot: u64(plan.start),
     slot_ms: u32(@settings.slot_length.ms()),
     wait_ms: u32(wait.round_up(1ms).ms()),
-    buffer_bytes: u64(min(buffer_segments * movie.segment_size, movie.size)),
+    buffer_bytes: u64(buffer_bytes),
     legs: plan.legs.map(leg => wire.Leg {
       channel: u16(leg.channel),
       first_segment: u32(leg.first),

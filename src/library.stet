@@ -2,17 +2,12 @@
 import crc
 import error
 import io
-import ./timetable { SegmentCount }
+import ./cut { Cut, SegmentSize }
 
-pub type SegmentSize = Int where 1 <= it <= 16 << 20
-
-// Only the last segment may be shorter than `segment_size`. The file stays open, so renaming or
-// removing it doesn't disturb anyone who's watching.
+// The file stays open, so renaming or removing it doesn't disturb anyone who's watching.
 pub type Movie {
   pub readonly title: Text,
-  pub readonly size: Size,
-  pub readonly segment_size: SegmentSize,
-  pub readonly segment_count: SegmentCount,
+  pub readonly cut: Cut,
   file: io.File,
   checksums: List<u32>,
 }
@@ -41,11 +36,11 @@ pub fn open(folder: Path, segment_size: SegmentSize) -> List<Movie> {
 fn scan(title: Str, take file: io.File, segment_size: SegmentSize) -> Movie {
   size = file.size()
   if size == 0 { fail error.other("the movie {title} is empty") }
-  segment_count = SegmentCount.of(size.ceil_div(segment_size))
+  cut = cut.new(size, segment_size)
     else fail error.other("the movie {title} needs a larger --segment-bytes")
 
-  var movie = Movie { title, size, segment_size, segment_count, file, checksums: [] }
-  for number in 0..segment_count {
+  var movie = Movie { title, cut, file, checksums: [] }
+  for number in 0..movie.cut.segment_count {
     movie.checksums.push(crc.crc32(0, movie.read_unchecked(number)))
   }
 
@@ -54,7 +49,8 @@ fn scan(title: Str, take file: io.File, segment_size: SegmentSize) -> Movie {
 
 // Fails if the segment isn't as it was when the server started.
 pub fn Movie.read_segment(self, number: Int) -> Segment {
-  require 0 <= number < @segment_count
+  require 0 <= number < @cut.segment_count
+  claim if succeeds { result.bytes.size == @cut.bytes_in(number) }
 
   bytes = @read_unchecked(number)
   checksum = @checksums[number]
@@ -63,7 +59,7 @@ pub fn Movie.read_segment(self, number: Int) -> Segment {
 }
 
 fn Movie.read_unchecked(self, number: Int) -> List<u8> {
-  at = number * @segment_size
-  @file.read_exact(at, min(@segment_size, @size - at))
+  at = number * @cut.segment_size
+  @file.read_exact(at, min(@cut.segment_size, @cut.size - at))
     else fail error.other("the movie {@title} has been cut short")
 }

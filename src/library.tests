@@ -10,10 +10,10 @@ with Fs, Disk, FileInfo, FileControl = disk_with_movie()
 
 test "a movie is cut into segments, and the last may be short" {
   movies = open("movies", 4)
-  expect movies[0].segment_count == 3
+  expect movies[0].cut.segment_count == 3
   expect movies[0].read_segment(0).bytes == "dun "
   expect movies[0].read_segment(2).bytes == "du"
-  expect open("movies", 5)[0].segment_count == 2
+  expect open("movies", 5)[0].cut.segment_count == 2
 }
 
 test "a segment that has changed is refused, and the others aren't" {

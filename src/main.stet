@@ -9,8 +9,9 @@ import net
 import serving
 import shared_state
 import tasks
+import ./cut { SegmentSize }
 import ./desk
-import ./library { Movie, SegmentSize }
+import ./library { Movie }
 import ./pace { SlotLength }
 import ./station { ChannelCount, MaxWait, Settings, Shared, Station }
 import ./transmitter

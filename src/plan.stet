@@ -1,8 +1,11 @@
 // A cabin's listening plan. From slot `start` on, the cabin listens to all the legs at once. The
 // movie begins to play one slot later, when its first segment has arrived.
+part proofs/plan
+
+import ./cut { Cut }
 
 // The channel carries the segments from `first` up to `end`, one in each slot.
-pub data Leg { channel: Size, first: Size, end: Size }
+pub data Leg { channel: Size, first: Size, end: Size } where first < end
 
 pub data Plan { movie: Size, start: Size, legs: List<Leg> }
 
@@ -36,4 +39,35 @@ pub fn Plan.buffer_segments(self, lag: Size = 0) -> Int {
   total = @legs.sum(leg => leg.size())
   longest = @legs.max_by(leg => leg.size()) else return 0
   min(total, total - longest.size() + 2 + lag)
+}
+
+// The cabin holds a segment from the slot in which it arrives until it has been played, which may
+// be `lag` slots late.
+spec fn Plan.holds(self, segment: Int, slot: Int, lag: Int) -> Bool {
+  slot <= @start + 1 + segment + lag
+    and any leg in @legs { leg.has(segment) and @arrival_slot(leg, segment) <= slot }
+}
+
+spec fn Plan.bytes_held_of(self, count: Int, cut: Cut, slot: Int, lag: Int) -> Int {
+  range_list(0, count)
+    .sum(segment => if @holds(segment, slot, lag) { cut.bytes_in(segment) } else { 0 })
+}
+
+// In no slot do the segments that the cabin holds add up to more than `bytes`.
+pub spec fn Plan.fits_in(self, bytes: Int, cut: Cut, lag: Int) -> Bool {
+  every slot: Size { @bytes_held_of(cut.segment_count, cut, slot, lag) <= bytes }
+}
+
+pub fn Plan.buffer_bytes(self, cut: Cut, lag: Size) -> Size {
+  proved require every segment in 0..cut.segment_count { @supplies_in_time(segment) }
+  claim @fits_in(result, cut, lag) and result <= cut.size
+
+  bytes = min(@buffer_segments(lag) * cut.segment_size, cut.size)
+  prove every slot: Size { @bytes_held_of(cut.segment_count, cut, slot, lag) <= bytes } by {
+    held_were_brought(self, cut, slot, lag, cut.segment_count)
+    prove brought(@legs, max(slot - @start + 1, 0), cut.segment_count)
+      <= arrived(@legs, max(slot - @start + 1, 0))
+  }
+
+  bytes
 }

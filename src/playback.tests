@@ -138,6 +138,22 @@ test "plans hold by the clock for slots of any length, and segments of many piec
   })
 }
 
+test "the buffer is enough, with less than a segment to spare, however the movie ends" {
+  feature = film("feature", each(1, 100, 101, 250, 1201, 1550, 1599, 1600))
+  with_server([feature], "--segment-bytes 100 --channels {each(1, 3, 5)}", () => {
+    (heard, cabins) = with_box(55s, () => List.filled_by(16, _ => {
+      pass(1s)
+      join(feature)
+    }))
+
+    for cabin in cabins {
+      cabin.expect_to_watch(heard)
+      expect cabin.ticket.buffer_bytes < cabin.most_bytes_held(cabin.received(heard)) + 100
+      expect cabin.ticket.buffer_bytes <= feature.contents.size
+    }
+  })
+}
+
 test "a cabin that asks during or after a hold-up is told the right wait" {
   slot = each(10ms, 200ms, 1s)
   (begins, lasts) = (slot * each(1, 5, 9) / 10, each(60ms, 101ms, 700ms, 5s))

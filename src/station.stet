@@ -3,6 +3,7 @@ import addr
 import error
 import shared_state { SharedState, Visitor }
 import ./carousel { Carousel, Lineup }
+import ./cut { Cut }
 import ./library { Movie }
 import ./pace { Pace, SlotLength }
 import ./plan { Plan }
@@ -37,10 +38,14 @@ fn Settings.longest_wait(self, gap: Int) -> Duration {
   @slot_length * (gap + lead_slots) + pace.grace(@slot_length)
 }
 
+// `wait` is the time until the movie begins to play.
+pub data Admission { plan: Plan, wait: Duration, buffer_bytes: Size }
+
 pub shared port Shared = SharedState<Station>
 
 pub type Station {
   pub readonly settings: Settings,
+  pub readonly cuts: List<Cut>,
   pub readonly carousel: Carousel,
   pub subscriptions: Subscriptions,
   pub readonly pace: Pace,
@@ -57,13 +62,16 @@ pub type Station {
   claim are_enough(@shares, @carousel.timetables, @carousel.max_gap)
   claim @carousel.channel_count() == @settings.channel_count
   claim @pace.slot_length == @settings.slot_length
+  claim @cuts.size == @carousel.timetables.size
+  claim every movie, cut in @cuts {
+    @carousel.timetables[movie].segment_count == cut.segment_count
+  }
 
   // No plan is forgotten, no movie is recut, and no slot is skipped or repeated.
   claim every method {
     every plan in old @carousel.issued { @carousel.issued.has(plan) }
   }
-  claim every method { @carousel.timetables == old @carousel.timetables }
-  claim every method { @settings == old @settings }
+  claim every method { @cuts == old @cuts and @settings == old @settings }
   claim every method except [begin_slot] { @carousel.slot == old @carousel.slot }
 
   // No slot's time is ever brought forward, or put back without that being counted for the log.
@@ -83,16 +91,12 @@ spec fn are_enough(counts: [Size], timetables: [Timetable], max_gap: Int) -> Boo
 // Fails unless there are enough channels to keep every movie's wait within the limit.
 pub fn new(movies: [Movie], settings: Settings, now: MonotonicTime) -> Station {
   claim if succeeds {
-    result.settings == settings
-      and result.carousel.timetables.size == movies.size
-      and every number, movie in movies {
-        result.carousel.timetables[number].segment_count == movie.segment_count
-      }
+    result.settings == settings and result.cuts == movies.map(movie => movie.cut)
   }
 
   time_for_slots = settings.max_wait - pace.grace(settings.slot_length)
   max_gap = time_for_slots.micros().floor_div(settings.slot_length.micros()) - lead_slots
-  timetables = movies.map(movie => timetable.new(movie.segment_count))
+  timetables = movies.map(movie => timetable.new(movie.cut.segment_count))
   var least_shares = List<Size>()
   for number, movie in movies {
     least_shares.push(shares.least(timetables[number], max_gap) else {
@@ -110,6 +114,7 @@ pub fn new(movies: [Movie], settings: Settings, now: MonotonicTime) -> Station {
   first_shares = shares.divide(timetables, least_shares, no_viewers, settings.channel_count)
   Station {
     settings,
+    cuts: movies.map(movie => movie.cut),
     carousel: carousel.new(timetables, first_shares, settings.channel_count, max_gap),
     subscriptions: subscriptions.new(),
     pace: pace.new(settings.slot_length, now),
@@ -162,40 +167,44 @@ fn Station.divide_channels(edit self, now: MonotonicTime) {
   @divided_at = now
 }
 
-// Returns a plan, and the time until the movie begins to play.
-pub fn Station.admit(edit self, cabin: u16, movie: Size, now: MonotonicTime) -> (Plan, Duration) {
-  require movie < @carousel.timetables.size
-  claim @settings.slot_length * 2 < result.1 <= @settings.max_wait
+pub fn Station.admit(edit self, cabin: u16, movie: Size, now: MonotonicTime) -> Admission {
+  require movie < @cuts.size
+  claim @settings.slot_length * 2 < result.wait <= @settings.max_wait
 
   // The wait is up exactly when the slot in which segment 0 plays has begun, and its grace is over.
   // The condition only rules out a clock that goes backward.
   claim if now >= old @pace.slot_began {
-    result.1.micros()
-      == @until_slot(result.0.play_slot(0), now) + pace.grace(@settings.slot_length).micros()
+    result.wait.micros()
+      == @until_slot(result.plan.play_slot(0), now) + pace.grace(@settings.slot_length).micros()
   }
 
   // No segment plays until the slot that brings it is over, with its grace.
   claim if now >= old @pace.slot_began {
-    every leg in result.0.legs {
+    every leg in result.plan.legs {
       every segment in leg.first..leg.end {
-        @until_slot(result.0.arrival_slot(leg, segment) + 1, now)
+        @until_slot(result.plan.arrival_slot(leg, segment) + 1, now)
             + pace.grace(@settings.slot_length).micros()
-          <= result.1.micros() + segment * @settings.slot_length.micros()
+          <= result.wait.micros() + segment * @settings.slot_length.micros()
       }
     }
   }
 
   // The cabin has a whole slot to tune in, however far behind the server is.
-  claim @until_slot(result.0.start, now) > @settings.slot_length.micros()
+  claim @until_slot(result.plan.start, now) > @settings.slot_length.micros()
 
   // The plan is remembered, and all of its slots are still to be lined up, so each will serve it.
-  claim @carousel.issued.has(result.0) and result.0.start >= @carousel.slot
+  claim @carousel.issued.has(result.plan) and result.plan.start >= @carousel.slot
 
   // It brings the whole of the movie that was asked for, each segment before it must play.
-  claim result.0.movie == movie
-  claim every segment in 0..@carousel.timetables[movie].segment_count {
-    result.0.supplies_in_time(segment)
-  }
+  claim result.plan.movie == movie
+  claim every segment in 0..@cuts[movie].segment_count { result.plan.supplies_in_time(segment) }
+
+  // The buffer is enough, in bytes, for a cabin that plays each segment after its grace.
+  claim result.plan.fits_in(
+    result.buffer_bytes,
+    @cuts[movie],
+    pace.grace_slots(@settings.slot_length),
+  )
 
   @popularity.note(cabin, movie, now)
 
@@ -206,7 +215,11 @@ pub fn Station.admit(edit self, cabin: u16, movie: Size, now: MonotonicTime) -> 
   // Slots that are overdue go out in a burst, which would leave the cabin no time to tune in.
   plan = @carousel.issue(movie, skipped_slots: elapsed / @settings.slot_length)
   slots = plan.play_slot(0) - @carousel.slot + lead_slots
-  (plan, @settings.slot_length * slots - elapsed + pace.grace(@settings.slot_length))
+  Admission {
+    plan,
+    wait: @settings.slot_length * slots - elapsed + pace.grace(@settings.slot_length),
+    buffer_bytes: plan.buffer_bytes(@cuts[movie], lag: pace.grace_slots(@settings.slot_length)),
+  }
 }
 
 pub fn Station.channels_of(self, movie: Size) -> Size { @carousel.layers[movie].size }
