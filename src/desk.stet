@@ -5,7 +5,7 @@ import shared_state
 import tasks
 import /share/wire { Answer, Lease, Listing, Reply, Request, Ticket }
 import ./library { Movie }
-import ./station { Admission, Settings, Shared }
+import ./station { Admission, Settings, Shared, Station }
 import ./subscriptions
 import ./tokens { Tokens }
 
@@ -70,14 +70,45 @@ fn Desk.listing(self, number: Size) -> Answer {
 }
 
 fn Desk.plan(self, cabin: u16, title: Str, now: MonotonicTime) -> Answer {
+  // Every movie can be asked for, and a cabin is only told what the station has undertaken.
+  claim (result is :plan(_)) == @movies.any(movie => movie.title == title)
+  claim if result is :plan(ticket) {
+    any Station.admit(_, _, number, _) returned admission {
+      @movies.get(number)?.title == title and tells(ticket, admission, @settings)
+    }
+  }
+
   number = @movies.find_where(movie => movie.title == title) else return :refused(:no_such_movie)
-  Admission { plan, wait, buffer_bytes } =
-    shared_state.change(Shared, (state, _) => state.admit(cabin, number, now))
-  :plan(Ticket {
-    run: @settings.run,
+  admission = shared_state.change(Shared, (state, _) => state.admit(cabin, number, now))
+  :plan(ticket_for(admission, @settings))
+}
+
+// The ticket has the plan and its buffer exactly, and its wait rounded up to a millisecond.
+spec fn tells(ticket: Ticket, admission: Admission, settings: Settings) -> Bool {
+  plan = admission.plan
+  ticket.run == settings.run
+    and ticket.slot_ms * 1000 == settings.slot_length.micros()
+    and ticket.movie == plan.movie
+    and ticket.start_slot == plan.start
+    and 0 <= ticket.wait_ms * 1000 - admission.wait.micros() < 1000
+    and ticket.buffer_bytes == admission.buffer_bytes
+    and ticket.legs.size == plan.legs.size
+    and every at, leg in plan.legs {
+      ticket.legs[at].channel == leg.channel
+        and ticket.legs[at].first_segment == leg.first
+        and ticket.legs[at].first_segment + ticket.legs[at].segment_count == leg.end
+    }
+}
+
+fn ticket_for(admission: Admission, settings: Settings) -> Ticket {
+  claim tells(result, admission, settings)
+
+  Admission { plan, wait, buffer_bytes } = admission
+  Ticket {
+    run: settings.run,
     movie: u16(plan.movie),
     start_slot: u64(plan.start),
-    slot_ms: u32(@settings.slot_length.ms()),
+    slot_ms: u32(settings.slot_length.ms()),
     wait_ms: u32(wait.round_up(1ms).ms()),
     buffer_bytes: u64(buffer_bytes),
     legs: plan.legs.map(leg => wire.Leg {
@@ -85,7 +116,7 @@ fn Desk.plan(self, cabin: u16, title: Str, now: MonotonicTime) -> Answer {
       first_segment: u32(leg.first),
       segment_count: u32(leg.size()),
     }),
-  })
+  }
 }
 
 fn Desk.subscribe(self, sender: net.Peer, address: addr.Addr, now: MonotonicTime) -> Answer {

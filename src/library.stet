@@ -14,6 +14,7 @@ pub type Movie {
 
 // Only this module can make one, so a segment can't be sent without having been checked.
 pub type Segment { pub readonly bytes: List<u8>, pub readonly checksum: u32 }
+  claim crc.crc32(0, @bytes) == @checksum
 
 // Returns the folder's files in order of name, apart from hidden ones. It reads them all through.
 pub fn open(folder: Path, segment_size: SegmentSize) -> List<Movie> {
@@ -47,10 +48,15 @@ fn scan(title: Str, take file: io.File, segment_size: SegmentSize) -> Movie {
   movie
 }
 
+// The segment has the size and the checksum that this one of the movie's had at the start.
+pub spec fn Movie.has(self, number: Int, segment: Segment) -> Bool {
+  segment.bytes.size == @cut.bytes_in(number) and @checksums.get(number) == segment.checksum
+}
+
 // Fails if the segment isn't as it was when the server started.
 pub fn Movie.read_segment(self, number: Int) -> Segment {
   require 0 <= number < @cut.segment_count
-  claim if succeeds { result.bytes.size == @cut.bytes_in(number) }
+  claim if succeeds { @has(number, result) }
 
   bytes = @read_unchecked(number)
   checksum = @checksums[number]

@@ -30,10 +30,29 @@ pub fn run(socket: net.Socket, movies: [Movie], settings: Settings) {
 
 // A channel whose segment is damaged or can't be read stays silent for the slot.
 fn read_slot(movies: [Movie], lineup: Lineup) -> List<Cue> {
+  // Each cue is what the lineup has for its channel, and no channel has two.
+  claim every cue in result {
+    cue.slot == lineup.slot and lineup.airings.get(cue.channel) == some(some(cue.airing))
+  }
+
+  claim every later, cue in result {
+    every earlier in 0..later { result[earlier].channel < cue.channel }
+  }
+
+  // Each has the very segment that it names, as it was when the server started.
+  claim every cue in result {
+    movies.get(cue.airing.movie) is some(movie) and movie.has(cue.airing.segment, cue.segment)
+  }
+
+  // Nothing is left out, unless a read fails or the server is stopping.
+  claim if Movie.read_segment never failed and not (let_others_run returned false) {
+    result.size == lineup.airings.count(entry => entry is not none)
+  }
+
   var cues = List<Cue>(), has_logged = false
   for channel, entry in lineup.airings {
     airing = entry else continue
-    if not tasks.yield_now() { break }
+    if not let_others_run() { break }
     segment = movies[airing.movie].read_segment(airing.segment) catch e {
       if not has_logged { Log.line("a channel is silent in slot {lineup.slot}: {e}") }
       has_logged = true
@@ -45,6 +64,9 @@ fn read_slot(movies: [Movie], lineup: Lineup) -> List<Cue> {
 
   cues
 }
+
+// Returns false if the server is stopping.
+fn let_others_run() -> Bool { tasks.yield_now() }
 
 // Returns when the next slot is due. Each round has the next piece of every channel's segment.
 fn send_slot(socket: net.Socket, settings: Settings, cues: [Cue]) {
