@@ -208,3 +208,70 @@ test "a hold-up that isn't logged makes no piece late" {
     cabin.expect_to_watch(heard)
   })
 }
+
+// They have 13, 16 and 27 segments of two pieces, so most plans outlive a division of the channels.
+const bill = [film("abyss", 19_400), film("jaws", 24_000), film("titanic", 39_001)]
+
+type Choice = Int where 0 <= it < 3
+
+// For 20 seconds, the ship is keen on one movie. Twelve cabins ask for it at once, and then a few
+// others ask for each movie in turn.
+data Craze { favorite: Choice, offset_ms: u8 }
+
+type Voyage = List<Craze> where it.size <= 24
+
+fn sail(voyage: [Craze]) -> (List<Heard>, List<Cabin>) {
+  with_box(20s * voyage.size + 4m, () => voyage.flat_map(craze => {
+    offset = Duration.from_ms(craze.offset_ms)
+    pass(offset)
+    var cabins = tasks.map_index(12, number => join(bill[craze.favorite], u16(number)))
+    for number, other in bill {
+      pass(5s)
+      cabins.push(join(other, u16(100 + number)))
+    }
+
+    pass(5s - offset)
+    cabins
+  }))
+}
+
+// Returns the pieces with which a channel went to another movie.
+fn handovers(heard: [Heard]) -> List<Heard> {
+  var latest = Map<u16, Piece>(), found = List<Heard>()
+  for one in heard {
+    before = latest.put(one.piece.channel, one.piece) else continue
+    if before.movie != one.piece.movie { found.push(one) }
+
+    // No channel carries two segments in one slot, or goes back to an earlier slot.
+    is_same_segment = before.movie == one.piece.movie and before.segment == one.piece.segment
+    expect before.slot < one.piece.slot
+      or (before.slot == one.piece.slot and is_same_segment and before.offset < one.piece.offset)
+  }
+
+  found
+}
+
+// Returns how many times a channel changed hands.
+fn check_voyage(voyage: [Craze]) -> Size {
+  var moves = 0
+  with_server(bill, "--segment-bytes 1500 --channels 8 --slot 5s --max-wait 90s", () => {
+    (heard, cabins) = sail(voyage)
+    for cabin in cabins {
+      expect 10_000 < cabin.ticket.wait_ms <= 90_000
+      cabin.expect_to_watch(heard)
+    }
+
+    moves = handovers(heard).size
+  })
+
+  moves
+}
+
+test "every plan holds while the channels move back and forth between three movies" {
+  // Some crazes last long enough for the channels to move, and some end while they're booked.
+  favorites: List<Choice> = [0, 0, 1, 1, 1, 2, 2, 0, 2, 1, 0, 0, 2, 2, 1, 1]
+  voyage = favorites.flat_map(favorite => List.filled(3, Craze { favorite, offset_ms: 0 }))
+  expect check_voyage(voyage) >= 20
+}
+
+test "every plan holds, whatever the cabins ask for" (voyage: Voyage) { _ = check_voyage(voyage) }
