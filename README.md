@@ -38,6 +38,10 @@ A cabin listens to several channels at once, and may have to buffer about half o
 
 Begin reading at src/timetable.stet, which has a picture. src/carousel.stet issues plans and moves channels, src/desk.stet answers requests, and src/transmitter.stet sends the segments.
 
+slow/flood.stet takes over two minutes, so the gate doesn't run it. After the two builds above:
+
+    stet build slow/flood.stet -o tmp/flood-test && tmp/flood-test
+
 ## What's proved
 These are about slots and segment numbers, for every movie length, joining time and history:
 - A plan covers every segment of the movie, each in a slot before the one in which it plays.

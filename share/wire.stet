@@ -104,6 +104,9 @@ pub fn decode_request(datagram: [u8]) -> Request? {
   if fields.is_at_end() { request } else { none }
 }
 
+// Looks only at the kind, which is quicker than decoding.
+pub fn may_be_subscribe(datagram: [u8]) -> Bool { datagram.get(magic.size) == Kind.subscribe.code }
+
 fn read_request(kind: Kind, edit fields: Cursor) -> Request {
   id = fields.be32()
   token = fields.be64()

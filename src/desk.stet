@@ -4,31 +4,55 @@ import net
 import shared_state
 import tasks
 import /share/wire { Answer, Lease, Listing, Reply, Request, Ticket }
+import ./inbox { Datagram, Inbox }
 import ./library { Movie }
 import ./station { Admission, Settings, Shared, Station }
 import ./subscriptions
 import ./tokens { Tokens }
 
-type Desk { movies: [Movie], settings: Settings, tokens: Tokens }
+// The most datagrams that are taken in for each one that's answered.
+const intake_per_answer = 64
 
-data Datagram { sender: net.Peer, bytes: List<u8> }
+shared port Waiting = Inbox { is_empty, put, next }
+
+type Desk { movies: [Movie], settings: Settings, tokens: Tokens }
 
 // Returns once it's canceled, or if the socket fails.
 pub fn serve(socket: net.Socket, movies: [Movie], settings: Settings) {
   desk = Desk { movies, settings, tokens: tokens.new() }
-  tasks.workers<Datagram>(
-    limits: tasks.request_limits,
-    () => next_datagram(socket),
-    datagram => desk.handle(socket, datagram),
-  )
+  with Waiting = inbox.new(settings.box) {
+    tasks.workers<Datagram>(
+      limits: tasks.request_limits,
+      () => next_datagram(socket),
+      datagram => desk.handle(socket, datagram),
+    )
+  }
 }
 
 fn next_datagram(socket: net.Socket) -> tasks.Next<Datagram> {
   var bytes = List<u8>()
-  match Udp.receive(socket, edit bytes, wire.max_datagram_size) {
-    :ok(_, sender) => :ok(Datagram { sender, bytes })
-    :refused | :timed_out => :not_yet
-    :closed | :canceled | :malformed => :done
+  if Waiting.is_empty() {
+    match Udp.receive(socket, edit bytes, wire.max_datagram_size) {
+      :ok(_, sender) => Waiting.put(sender, bytes)
+      :refused | :timed_out => return :not_yet
+      :closed | :canceled | :malformed => return :done
+    }
+  }
+
+  // This leaves less time for answering cabins, so it's only done until the box has been heard.
+  if shared_state.read(Shared, state => state.subscriptions.is_renewal_due(Clock.monotonic())) {
+    take_in_backlog(socket)
+  }
+
+  :ok(Waiting.next() else return :not_yet)
+}
+
+fn take_in_backlog(socket: net.Socket) {
+  var bytes = List<u8>()
+  for _ in 0..intake_per_answer {
+    bytes.clear()
+    :ok(_, sender) = Udp.receive_now(socket, edit bytes, wire.max_datagram_size) else return
+    Waiting.put(sender, bytes)
   }
 }
 

@@ -3,7 +3,7 @@
 import random
 import tasks
 import server/scenarios { checkpoint, main_host }
-import /share/wire { Piece, Ticket }
+import /share/wire { Answer, Piece, Question, Ticket }
 import ./main
 import ./pace
 import ./watch/line { Line }
@@ -275,3 +275,74 @@ test "every plan holds while the channels move back and forth between three movi
 }
 
 test "every plan holds, whatever the cabins ask for" (voyage: Voyage) { _ = check_voyage(voyage) }
+
+// Sends requests of every kind but a subscription, and doesn't wait for their replies.
+fn flood(edit flooder: Line) {
+  for number in 0..20 {
+    for question in [Question.plan(u16(number), "poseidon"), :listing(0), :unsubscribe] {
+      flooder.send(question)
+    }
+  }
+}
+
+// A simulated socket holds 256 datagrams, and work takes no time. So these tests pile requests up
+// by pausing the server, and slow/flood.stet tries a flood that the server can't keep up with.
+test "the box keeps its subscription, and a plan holds, while cabins flood the server" {
+  with_poseidon(7s, () => {
+    start = Clock.monotonic()
+    (heard, cabin) = with_box(95s, () => {
+      cabin = join(poseidon)
+      var flooders = List.filled_by(4, _ => dial())
+      for edit flooder in flooders { expect flooder.ask(:listing(0)) is :listing(_) }
+      for renewal in 1..=9 {
+        pass(start + 10s * renewal - 50ms - Clock.monotonic())
+        main_host().pause(99ms)
+        tasks.each(edit flooders, (_, flooder) => flood(edit flooder))
+      }
+
+      cabin
+    })
+
+    cabin.expect_to_watch(heard)
+    expect every slot in 0..13 { heard.any(one => one.piece.slot == slot) }
+  })
+}
+
+fn answers_to(client: Line) -> List<Answer> {
+  var answers = List<Answer>()
+  while client.receive(Clock.monotonic() + 1s) is some(datagram) {
+    if wire.decode_reply(datagram) is some(reply) { answers.push(reply.answer) }
+  }
+
+  answers
+}
+
+test "a renewal that's due goes ahead of the requests that are waiting, and they're all answered" {
+  with_server([film("short", 1)], "--slot 1m", () => {
+    var box = dial()
+    expect box.ask(:subscribe) is :subscribed(_)
+    pass(each(10s, 29s))
+
+    main_host().pause(50ms)
+    for _ in 0..250 { box.send(:listing(0)) }
+    box.send(:subscribe)
+
+    answers = answers_to(box)
+    expect answers.size == 251
+    expect answers.find_where(answer => answer is :subscribed(_)) is some(place) and place < 10
+  })
+}
+
+test "a flood of renewals doesn't shut the cabins out" {
+  with_server([film("short", 1)], "--slot 1m", () => {
+    var box = dial(), other = dial()
+    expect box.ask(:subscribe) is :subscribed(_) and other.ask(:subscribe) is :subscribed(_)
+    pass(10s)
+
+    // The other's renewal stays due meanwhile.
+    main_host().pause(50ms)
+    for _ in 0..250 { box.send(:subscribe) }
+    box.send(:listing(0))
+    expect answers_to(box).find_where(answer => answer is :listing(_)) is some(place) and place < 10
+  })
+}

@@ -4,6 +4,9 @@ import net
 
 pub const lease = 30s
 
+// A box is expected to renew when this much of its lease is left.
+const renewal_window = 20s
+
 // There's one box, but if it restarts, it calls from a new port before its old lease has lapsed.
 const max_subscribers = 4
 
@@ -23,4 +26,8 @@ pub fn Subscriptions.remove(edit self, caller: net.Peer) { @ends.swap_remove(cal
 
 pub fn Subscriptions.current(self, now: MonotonicTime) -> List<net.Peer> {
   @ends.filter_map((caller, end) => if now < end { caller } else { none })
+}
+
+pub fn Subscriptions.is_renewal_due(self, now: MonotonicTime) -> Bool {
+  @ends.any((_, end) => 0s < end - now <= renewal_window)
 }

@@ -103,3 +103,16 @@ test "a viewer that's cut off for a while says what it lost, and shows the rest"
       == kept.flat_map(segment => copy titanic.bytes[segment * 1500..][..1500])
   })
 }
+
+test "a viewer keeps its subscription when a flood crowds out its first renewals" {
+  with_server("--box {box_address}", () => {
+    viewer = start_on_box()
+    var flooder = line.connect("127.0.0.1", 8090)
+    wait(5s)
+
+    // The server's socket is full for all of this time.
+    main_host().pause(20s)
+    for _ in 0..300 { flooder.send(:listing(0)) }
+    expect viewer.wait_for_exit(2m) == 0 and viewer.stdout() == titanic
+  })
+}
