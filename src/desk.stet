@@ -40,7 +40,7 @@ fn next_datagram(socket: net.Socket) -> tasks.Next<Datagram> {
   }
 
   // This leaves less time for answering cabins, so it's only done until the box has been heard.
-  if shared_state.read(Shared, state => state.subscriptions.is_renewal_due(Clock.monotonic())) {
+  if shared_state.read(Shared, state => state.is_renewal_due(Clock.monotonic())) {
     take_in_backlog(socket)
   }
 
@@ -76,7 +76,7 @@ fn Desk.answer(self, sender: net.Peer, request: Request, now: MonotonicTime) -> 
     :plan(cabin, title) => @plan(cabin, title, now)
     :subscribe => @subscribe(sender, endpoint.address, now)
     :unsubscribe => {
-      shared_state.change(Shared, (state, _) => state.subscriptions.remove(sender))
+      shared_state.change(Shared, (state, _) => state.unsubscribe(sender))
       :unsubscribed
     }
   }
@@ -145,7 +145,7 @@ fn ticket_for(admission: Admission, settings: Settings) -> Ticket {
 
 fn Desk.subscribe(self, sender: net.Peer, address: addr.Addr, now: MonotonicTime) -> Answer {
   if address.unmapped() != @settings.box.unmapped() { return :refused(:not_the_box) }
-  has_room = shared_state.change(Shared, (state, _) => state.subscriptions.add(sender, now))
+  has_room = shared_state.change(Shared, (state, _) => state.subscribe(sender, now))
   if not has_room { return :refused(:too_many_boxes) }
   :subscribed(Lease {
     run: @settings.run,

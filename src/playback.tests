@@ -346,3 +346,21 @@ test "a flood of renewals doesn't shut the cabins out" {
     expect answers_to(box).find_where(answer => answer is :listing(_)) is some(place) and place < 10
   })
 }
+
+test "a hold-up that's longer than a lease skips nothing, if the box went on renewing" {
+  with_poseidon(1s, () => {
+    (heard, cabin) = watch_through_hold_up(1s, ahead: each(1s, 500ms, 100ms), lasts: 45s)
+    expect cabin.received(heard).join([]).flat_map(one => one.piece.bytes) == poseidon.contents
+  })
+}
+
+test "a box that isn't renewing gets 30 seconds of the stream, however long the server is held up" {
+  with_server([film("short", 1)], "", () => {
+    var box = dial(), pieces = 0
+    pass(1500ms)
+    expect box.ask(:subscribe) is :subscribed(_)
+    main_host().pause(each(1ms, 5s, 45s))
+    while box.receive(Clock.monotonic() + 1m) is not none { pieces += 1 }
+    expect pieces == 30
+  })
+}

@@ -1,6 +1,7 @@
 // The state that the desk and the transmitter share. It ties the carousel's slots to the clock.
 import addr
 import error
+import net
 import shared_state { SharedState, Visitor }
 import ./carousel { Carousel, Lineup }
 import ./cut { Cut }
@@ -47,7 +48,7 @@ pub type Station {
   pub readonly settings: Settings,
   pub readonly cuts: List<Cut>,
   pub readonly carousel: Carousel,
-  pub subscriptions: Subscriptions,
+  subscriptions: Subscriptions,
   pub readonly pace: Pace,
   popularity: Popularity,
   least_shares: List<Size>,
@@ -226,4 +227,20 @@ pub fn Station.channels_of(self, movie: Size) -> Size { @carousel.layers[movie].
 
 pub fn Station.longest_wait(self, movie: Size) -> Duration {
   @settings.longest_wait(@carousel.timetables[movie].gap(@channels_of(movie)))
+}
+
+// Returns false if there's no room. Leases are timed by the pace's clock, since the server can't
+// hear a renewal while it's held up.
+pub fn Station.subscribe(edit self, caller: net.Peer, now: MonotonicTime) -> Bool {
+  @subscriptions.add(caller, @pace.running_time(now))
+}
+
+pub fn Station.unsubscribe(edit self, caller: net.Peer) { @subscriptions.remove(caller) }
+
+pub fn Station.subscribers(self, now: MonotonicTime) -> List<net.Peer> {
+  @subscriptions.current(@pace.running_time(now))
+}
+
+pub fn Station.is_renewal_due(self, now: MonotonicTime) -> Bool {
+  @subscriptions.is_renewal_due(@pace.running_time(now))
 }

@@ -77,7 +77,7 @@ fn send_slot(socket: net.Socket, settings: Settings, cues: [Cue]) {
       shared_state.change(Shared, (state, _) => state.until_round(round, rounds, Clock.monotonic()))
     if tasks.sleep(pause) is not :woke { return }
 
-    boxes = shared_state.read(Shared, state => state.subscriptions.current(Clock.monotonic()))
+    boxes = shared_state.read(Shared, state => state.subscribers(Clock.monotonic()))
     if boxes.is_empty() { continue }
 
     datagrams = cues.filter_map(cue => cue.datagram(settings.run, round * wire.max_piece_size))
