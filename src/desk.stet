@@ -66,6 +66,23 @@ fn Desk.handle(self, socket: net.Socket, datagram: Datagram) {
 
 // Returns none for a sender that has no address to reply to.
 fn Desk.answer(self, sender: net.Peer, request: Request, now: MonotonicTime) -> Answer? {
+  // A stream is only begun for a sender who asked for it, from the box's address, with a good
+  // token.
+  claim before Station.subscribe(_, caller, _) {
+    caller == sender
+      and request.question is :subscribe
+      and sender.endpoint() is some(from)
+      and from.address.unmapped() == @settings.box.unmapped()
+      and any Tokens.accepts(_, token, checked, _) returned is_good {
+        is_good and token == request.token and checked == from
+      }
+  }
+
+  // Nobody can end another's.
+  claim before Station.unsubscribe(_, caller) {
+    caller == sender and request.question is :unsubscribe and Tokens.accepts returned true
+  }
+
   endpoint = try sender.endpoint()
   if not @tokens.accepts(request.token, endpoint, now) {
     return :token(@tokens.issue(endpoint, now))

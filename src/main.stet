@@ -60,6 +60,11 @@ fn serve(socket: net.Socket, movies: [Movie], settings: Settings) -> Bool {
   // Starting the station afresh would forget its plans.
   claim station.new never called
 
+  // There's no way around the claims on who may subscribe, and on who is sent the channels.
+  claim never uses Station.subscribe except [desk.Desk.answer]
+  claim never uses Station.unsubscribe except [desk.Desk.answer]
+  claim never uses Udp.reply_all except [transmitter.send_slot]
+
   tasks.cancel_when(
     () => desk.serve(socket, movies, settings),
     () => transmitter.run(socket, movies, settings),

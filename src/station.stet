@@ -75,6 +75,11 @@ pub type Station {
   claim every method { @cuts == old @cuts and @settings == old @settings }
   claim every method except [begin_slot] { @carousel.slot == old @carousel.slot }
 
+  // No number of requests for plans can touch a subscription.
+  claim every method except [subscribe, unsubscribe] {
+    identical(@subscriptions, old @subscriptions)
+  }
+
   // No slot's time is ever brought forward, or put back without that being counted for the log.
   claim every method except [begin_slot] { @pace.follows(old @pace, 0s) }
 

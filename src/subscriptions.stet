@@ -12,19 +12,45 @@ const max_subscribers = 4
 
 pub type Subscriptions { ends: Map<net.Peer, MonotonicTime> = Map() }
 
-pub fn new() -> Subscriptions { Subscriptions {} }
+pub fn new() -> Subscriptions {
+  claim result.ends.is_empty()
+
+  Subscriptions {}
+}
+
+pub spec fn Subscriptions.is_live(self, caller: net.Peer, now: MonotonicTime) -> Bool {
+  @ends.get(caller) is some(end) and now < end
+}
 
 // Begins a subscription or renews one. Returns false if there's no room for it.
 pub fn Subscriptions.add(edit self, caller: net.Peer, now: MonotonicTime) -> Bool {
+  // A renewal is never refused, and nobody else gains or loses any time.
+  claim if (old self).is_live(caller, now) { result }
+  claim if result { @ends.get(caller) == now + 30s } else { not @is_live(caller, now) }
+  claim every other: net.Peer {
+    if other != caller and (@is_live(other, now) or (old self).is_live(other, now)) {
+      @ends.get(other) == (old @ends).get(other)
+    }
+  }
+
   @ends.retain((_, end) => now < end)
   if @ends.size >= max_subscribers and not @ends.has(caller) { return false }
   @ends[caller] = now + lease
   true
 }
 
-pub fn Subscriptions.remove(edit self, caller: net.Peer) { @ends.swap_remove(caller) }
+pub fn Subscriptions.remove(edit self, caller: net.Peer) {
+  claim not @ends.has(caller)
+  claim every other: net.Peer {
+    other == caller or @ends.get(other) == (old @ends).get(other)
+  }
+
+  @ends.swap_remove(caller)
+}
 
 pub fn Subscriptions.current(self, now: MonotonicTime) -> List<net.Peer> {
+  claim every caller: net.Peer { result.has(caller) == @is_live(caller, now) }
+
   @ends.filter_map((caller, end) => if now < end { caller } else { none })
 }
 

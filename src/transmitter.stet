@@ -5,7 +5,7 @@ import tasks
 import /share/wire { Piece }
 import ./carousel { Airing, Lineup }
 import ./library { Movie, Segment }
-import ./station { Settings, Shared }
+import ./station { Settings, Shared, Station }
 
 // A segment that has been read and checked, with its place in the timetable.
 data Cue { slot: Size, channel: Size, airing: Airing, segment: Segment }
@@ -70,6 +70,10 @@ fn let_others_run() -> Bool { tasks.yield_now() }
 
 // Returns when the next slot is due. Each round has the next piece of every channel's segment.
 fn send_slot(socket: net.Socket, settings: Settings, cues: [Cue]) {
+  claim before Udp.reply_all(_, to, _, _) {
+    last Station.subscribers returned boxes and boxes.has(to)
+  }
+
   largest = cues.map(cue => cue.segment.bytes.size).max() else 0
   rounds = largest.ceil_div(wire.max_piece_size)
   for round in 0..rounds {
