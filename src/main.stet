@@ -63,6 +63,7 @@ fn serve(socket: net.Socket, movies: [Movie], settings: Settings) -> Bool {
   // There's no way around the claims on who may subscribe, and on who is sent the channels.
   claim never uses Station.subscribe except [desk.Desk.answer]
   claim never uses Station.unsubscribe except [desk.Desk.answer]
+  claim never uses Udp.reply except [desk.Desk.handle, transmitter.send_slot]
   claim never uses Udp.reply_all except [transmitter.send_slot]
 
   tasks.cancel_when(

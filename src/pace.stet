@@ -40,6 +40,10 @@ pub type Pace {
 // The job that's due is a round of pieces, and not the next slot.
 pub spec fn Pace.is_sending(self) -> Bool { @due < @slot_length }
 
+pub spec fn Pace.can_catch_up(self, now: MonotonicTime) -> Bool {
+  now - @slot_began <= @due + 100ms
+}
+
 // No segment of the slot that's on the air has begun to play yet.
 pub spec fn Pace.is_in_time(self, now: MonotonicTime) -> Bool {
   now - @slot_began < @slot_length + grace(@slot_length)
@@ -84,8 +88,8 @@ pub fn Pace.begin_slot(edit self, now: MonotonicTime) {
 // Puts the timetable off if the job that's due is too late to be made up. A job is judged when it's
 // done, since the server can be held up while it sleeps or sends.
 pub fn Pace.keep_up(edit self, now: MonotonicTime) {
-  claim now - @slot_began <= @due + 100ms
-  claim if now - old @slot_began <= @due + 100ms { self == old self }
+  claim @can_catch_up(now)
+  claim if (old self).can_catch_up(now) { self == old self }
 
   late = now - @slot_began - @due
   if late > max_catch_up {

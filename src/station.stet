@@ -139,6 +139,7 @@ pub fn Station.visit_tables(edit self, edit visitor: Visitor) {
 pub fn Station.begin_slot(edit self, now: MonotonicTime) -> Lineup {
   claim result.slot == old @carousel.slot and @carousel.slot == result.slot + 1
   claim @pace.follows(old @pace, @settings.slot_length)
+  claim if (old @pace).can_catch_up(now) { @pace.put_off == old @pace.put_off }
   claim result.airings.size == @settings.channel_count
 
   // No plan that a cabin was ever given is let down, however the channels have been divided since.
@@ -153,6 +154,7 @@ pub fn Station.begin_slot(edit self, now: MonotonicTime) -> Lineup {
 pub fn Station.until_round(edit self, round: Int, rounds: Int, now: MonotonicTime) -> Duration {
   require 0 <= round < rounds
   claim @pace.is_sending()
+  claim if (old @pace).can_catch_up(now) { @pace.put_off == old @pace.put_off }
 
   // The round before this one was sent in time, by the timetable as it now stands.
   claim if (old @pace).is_sending() { @pace.is_in_time(now) }
@@ -161,6 +163,8 @@ pub fn Station.until_round(edit self, round: Int, rounds: Int, now: MonotonicTim
 }
 
 pub fn Station.until_next_slot(edit self, now: MonotonicTime) -> Duration {
+  claim if (old @pace).can_catch_up(now) { @pace.put_off == old @pace.put_off }
+
   // The slot's last round was sent in time, by the timetable as it now stands.
   claim if (old @pace).is_sending() { @pace.is_in_time(now) }
 
@@ -176,6 +180,7 @@ fn Station.divide_channels(edit self, now: MonotonicTime) {
 pub fn Station.admit(edit self, cabin: u16, movie: Size, now: MonotonicTime) -> Admission {
   require movie < @cuts.size
   claim @settings.slot_length * 2 < result.wait <= @settings.max_wait
+  claim if (old @pace).can_catch_up(now) { @pace.put_off == old @pace.put_off }
 
   // The wait is up exactly when the slot in which segment 0 plays has begun, and its grace is over.
   // The condition only rules out a clock that goes backward.
@@ -237,12 +242,27 @@ pub fn Station.longest_wait(self, movie: Size) -> Duration {
 // Returns false if there's no room. Leases are timed by the pace's clock, since the server can't
 // hear a renewal while it's held up.
 pub fn Station.subscribe(edit self, caller: net.Peer, now: MonotonicTime) -> Bool {
+  spec time = (old @pace).running_time(now)
+  claim if (old @subscriptions).is_live(caller, time) { result }
+  claim @subscriptions.keeps_others(old @subscriptions, caller, time)
+
   @subscriptions.add(caller, @pace.running_time(now))
 }
 
-pub fn Station.unsubscribe(edit self, caller: net.Peer) { @subscriptions.remove(caller) }
+pub fn Station.unsubscribe(edit self, caller: net.Peer) {
+  claim every time: MonotonicTime {
+    not @subscriptions.is_live(caller, time)
+      and @subscriptions.keeps_others(old @subscriptions, caller, time)
+  }
+
+  @subscriptions.remove(caller)
+}
 
 pub fn Station.subscribers(self, now: MonotonicTime) -> List<net.Peer> {
+  claim every caller: net.Peer {
+    result.has(caller) == @subscriptions.is_live(caller, @pace.running_time(now))
+  }
+
   @subscriptions.current(@pace.running_time(now))
 }
 

@@ -22,16 +22,26 @@ pub spec fn Subscriptions.is_live(self, caller: net.Peer, now: MonotonicTime) ->
   @ends.get(caller) is some(end) and now < end
 }
 
-// Begins a subscription or renews one. Returns false if there's no room for it.
-pub fn Subscriptions.add(edit self, caller: net.Peer, now: MonotonicTime) -> Bool {
-  // A renewal is never refused, and nobody else gains or loses any time.
-  claim if (old self).is_live(caller, now) { result }
-  claim if result { @ends.get(caller) == now + 30s } else { not @is_live(caller, now) }
-  claim every other: net.Peer {
-    if other != caller and (@is_live(other, now) or (old self).is_live(other, now)) {
-      @ends.get(other) == (old @ends).get(other)
+// Nobody but `caller` has gained or lost any time.
+pub spec fn Subscriptions.keeps_others(
+  self,
+  earlier: Subscriptions,
+  caller: net.Peer,
+  now: MonotonicTime,
+) -> Bool {
+  every other: net.Peer {
+    if other != caller and (@is_live(other, now) or earlier.is_live(other, now)) {
+      @ends.get(other) == earlier.ends.get(other)
     }
   }
+}
+
+// Begins a subscription or renews one. Returns false if there's no room for it.
+pub fn Subscriptions.add(edit self, caller: net.Peer, now: MonotonicTime) -> Bool {
+  // A renewal is never refused.
+  claim if (old self).is_live(caller, now) { result }
+  claim if result { @ends.get(caller) == now + 30s } else { not @is_live(caller, now) }
+  claim @keeps_others(old self, caller, now)
 
   @ends.retain((_, end) => now < end)
   if @ends.size >= max_subscribers and not @ends.has(caller) { return false }
