@@ -36,21 +36,36 @@ A movie's first channel repeats all of it. Each further one repeats a shorter op
 
 A cabin listens to several channels at once, and may have to buffer about half of the movie. Every movie gets the channels that `--max-wait` calls for, and the rest go where they save the most waiting. A channel that's taken from a movie changes hands only when the last plan that names it is done with it.
 
-Begin reading at src/timetable.stet, which has a picture. src/carousel.stet issues plans and moves channels, src/desk.stet answers requests, and src/transmitter.stet sends the segments.
-
-slow/flood.stet takes over two minutes, so the gate doesn't run it. After the two builds above:
-
-    stet build slow/flood.stet -o tmp/flood-test && tmp/flood-test
+Begin reading at src/timetable.stet, which has a picture. src/carousel.stet issues plans and moves channels, src/station.stet ties its slots to the clock, src/desk.stet answers requests, and src/transmitter.stet sends the segments.
 
 ## What's proved
-These are about slots and segment numbers, for every movie length, joining time and history:
-- A plan covers every segment of the movie, each in a slot before the one in which it plays.
-- In every slot, each channel is given the segment that any plan expects of it, however the channels have been reassigned since that plan was issued.
-- Each slot is lined up once, with at most one segment for each channel.
-- No cabin is told a wait longer than `--max-wait`, and every movie always has the channels to start that often.
-- A cabin that follows its plan never holds more segments than the plan's buffer.
+These hold for every movie length, joining time and history. They're claimed of the functions that the server calls, most of them in src/station.stet.
+
+**Plans and channels**
+- Every movie can be asked for. The plan covers all of it, each segment in a slot before the one in which it plays, and the cabin's ticket says just what the plan does.
+- No plan is forgotten. In every slot, each channel is given the segment that any plan expects of it, however the channels have been reassigned since.
+- Each slot is lined up once. What's made ready to send is the lineup's segments, at most one for each channel, and none is left out unless a read fails or the server is stopping.
+
+**Time.** These are about the timetable as it stands. If it's put off later, so are they.
+- The wait ends when the start slot and its grace (PROTOCOL.md) are over, to the millisecond. So no segment plays before the slot that brings it has ended.
+- The wait is over two slots and within `--max-wait`, and the cabin has a whole slot to tune in. Every movie always has the channels to start that often.
+- A delay of up to 100 ms doesn't put the timetable off, and a round of pieces that's so late is still sent before its segments play. No slot is brought forward, or put off without that being counted for the log.
+
+**The buffer**
+- In no slot do the segments that a cabin holds add up to more bytes than it was told, allowing for the grace and a short last segment. This counts whole slots. It leaves out the rounding of the wait to a millisecond, and any time by which the network delays the ticket more than the pieces.
+
+**Subscriptions**
+- A subscription is only begun for a sender that asked for it from the box's address, with a token that was accepted. The transmitter only sends to live subscribers.
+- A renewal of a live subscription is never refused for lack of room, and no other sender's request changes it.
 
 ## What's only tested, or checked at run time
-- Turning plans and lineups into datagrams, and slots and segments into milliseconds and bytes, is tested with the real server on a simulated network. So are pacing, tokens and subscriptions. test/run.stet runs the built programs with the most channels, movies and cabins, and the largest segment.
+- The proofs stop at the ticket and at the segments that are ready to send. Cutting those into pieces, sending each lineup in its own slot, sleeping until each round is due and writing the log are tested. src/playback.tests follows plans by the clock against the real server on a simulated network, with slots from 10 ms to 7 s, hold-ups, and channels that move back and forth under hundreds of plans.
+- The bytes of each datagram are tested against PROTOCOL.md. That a token can't be used from another address is tested, and so is when a token or a lease runs out.
+- That the box's renewals get through a flood is tested, in simulation and by slow/flood.stet. It isn't certain: a flood that's faster than the server can even read still loses some, so the box has to keep trying.
 - That the division gives the least total wait is tested against trying every division of three movies. That each movie gets its share in the end is tested too.
-- A segment is checked against its CRC-32 each time that it's read from disk, and again by the viewer. That catches damage, and not tampering.
+- A segment is checked against its CRC-32 each time that it's read from disk, and it's proved that none is made ready without passing. The viewer checks it again. That catches damage, and not tampering. The rest of the viewer is only tested.
+- test/run.stet runs the built programs with the most channels, movies and cabins, and the largest segment.
+
+slow/flood.stet takes over two minutes, so the gate doesn't run it. Build the server and the viewer as above, and then:
+
+    stet build slow/flood.stet -o tmp/flood-test && tmp/flood-test
