@@ -209,6 +209,25 @@ test "a hold-up that isn't logged makes no piece late" {
   })
 }
 
+test "a slow disk holds nothing up, if it has the next slot read by the end of this one" {
+  with_poseidon(1s, () => {
+    since = checkpoint()
+    (heard, cabin) = with_box(15s, () => {
+      cabin = join(poseidon)
+
+      // A slot's reads begin with the slot before it. These ones take 800 ms.
+      pass(cabin.plays_at(0) - 50ms - Clock.monotonic())
+      main_host().set_disk_fault(:stalled("movies"))
+      pass(850ms)
+      main_host().set_disk_fault(:ok)
+      cabin
+    })
+
+    expect since.log_lines() == []
+    cabin.expect_to_watch(heard)
+  })
+}
+
 // They have 13, 16 and 27 segments of two pieces, so most plans outlive a division of the channels.
 const bill = [film("abyss", 19_400), film("jaws", 24_000), film("titanic", 39_001)]
 
