@@ -60,6 +60,9 @@ fn serve(socket: net.Socket, movies: [Movie], settings: Settings) -> Bool {
   // Starting the station afresh would forget its plans.
   claim station.new never called
 
+  // Most calls on files block the core, so a slow disk would hold up the pieces. This one doesn't.
+  claim never uses files except [io.File.read_at]
+
   // There's no way around the claims on who may subscribe, and on who is sent the channels.
   claim never uses Station.subscribe except [desk.Desk.answer]
   claim never uses Station.unsubscribe except [desk.Desk.answer]
