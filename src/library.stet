@@ -66,6 +66,10 @@ pub fn Movie.read_segment(self, number: Int) -> Segment {
 
 fn Movie.read_unchecked(self, number: Int) -> List<u8> {
   at = number * @cut.segment_size
-  @file.read_exact(at, min(@cut.segment_size, @cut.size - at))
-    else fail error.other("the movie {@title} has been cut short")
+  var bytes = List.filled(min(@cut.segment_size, @cut.size - at), u8(0))
+  if @file.read_at(at, edit bytes) < bytes.size {
+    fail error.other("the movie {@title} has been cut short")
+  }
+
+  bytes
 }

@@ -334,3 +334,17 @@ test "the server stops when it's told to" {
     expect since.exit_codes() == [0] and checkpoint().at - since.at < 1000
   })
 }
+
+test "a disk that has hung is logged, and doesn't keep the server from answering or stopping" {
+  with_server(() => {
+    start = checkpoint()
+    scenarios.set_disk_fault(:stalled("movies"))
+    wait(35s)
+    expect start.was_logged("a channel is silent")
+    expect ask("cabin", :listing(0)) is :listing(_)
+
+    since = checkpoint()
+    send_sigterm()
+    expect since.exit_codes() == [0] and checkpoint().at - since.at < 1000
+  })
+}

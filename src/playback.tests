@@ -228,6 +228,23 @@ test "a slow disk holds nothing up, if it has the next slot read by the end of t
   })
 }
 
+test "a disk that's too slow puts the timetable off, and nothing is skipped" {
+  with_poseidon(1s, () => {
+    since = checkpoint()
+    (heard, cabin) = with_box(45s, () => {
+      cabin = join(poseidon)
+      pass(cabin.plays_at(0) - 1050ms - Clock.monotonic())
+      main_host().set_disk_fault(:stalled("movies"))
+      pass(each(2s, 15s))
+      main_host().set_disk_fault(:ok)
+      cabin
+    })
+
+    expect since.log_lines().size == 1 and since.was_logged("put the timetable off")
+    expect cabin.received(heard).join([]).flat_map(one => one.piece.bytes) == poseidon.contents
+  })
+}
+
 // They have 13, 16 and 27 segments of two pieces, so most plans outlive a division of the channels.
 const bill = [film("abyss", 19_400), film("jaws", 24_000), film("titanic", 39_001)]
 

@@ -54,6 +54,7 @@ fn read_slot(movies: [Movie], lineup: Lineup) -> List<Cue> {
     airing = entry else continue
     if not let_others_run() { break }
     segment = movies[airing.movie].read_segment(airing.segment) catch e {
+      if tasks.is_canceled() { break }
       if not has_logged { Log.line("a channel is silent in slot {lineup.slot}: {e}") }
       has_logged = true
       continue
