@@ -1,6 +1,7 @@
 // These tests follow plans by the clock, against the real main. The box and the cabins have sockets
 // of their own, since a scene's steps are too coarse to time a piece.
 import random
+import sim
 import tasks
 import server/scenarios { checkpoint, main_host }
 import /share/wire { Answer, Piece, Question, Ticket }
@@ -18,9 +19,13 @@ fn film(title: Str, size: Size) -> Film {
 }
 
 fn with_server(films: [Film], options: Str, scenario: fn()) {
+  with_program(main.main, films, options, scenario)
+}
+
+fn with_program(program: concurrent fn() -> u8, films: [Film], options: Str, scenario: fn()) {
   paths = films.map(one => "movies/{one.title}")
   scenarios.run(
-    main.main,
+    program,
     settings: "--listen 127.0.0.1:8090 --movies movies {options}".words().list(),
     files: List.filled_by(films.size, at => (paths[at][..], films[at].contents[..])),
     scenario,
@@ -243,6 +248,29 @@ test "a disk that's too slow puts the timetable off, and nothing is skipped" {
     expect since.log_lines().size == 1 and since.was_logged("put the timetable off")
     expect cabin.received(heard).join([]).flat_map(one => one.piece.bytes) == poseidon.contents
   })
+}
+
+// Work takes no time in a scene. So this stands in for a flood of requests, or for checking large
+// segments, with a task that takes the server's core for `turn` whenever it can.
+fn busy_main(turn: Duration) -> u8 {
+  tasks.cancel_when(main.main, () => {
+    while tasks.sleep(0s) is :woke { sim.block_core(turn) }
+  })
+}
+
+fn expect_no_stall(turn: Duration, slot: Duration, pieces: Size) {
+  feature = film("feature", 2 * pieces * wire.max_piece_size)
+  options = "--segment-bytes {pieces * wire.max_piece_size} --channels 1 --slot {slot}"
+  with_program(() => busy_main(turn), [feature], options, () => {
+    since = checkpoint()
+    (heard, cabin) = with_box(slot * 7, () => join(feature))
+    expect since.log_lines() == []
+    cabin.expect_to_watch(heard)
+  })
+}
+
+test "other work in turns of 10 ms doesn't hold up pieces that are due twice as often" {
+  expect_no_stall(turn: 10ms, slot: 1s, pieces: 200)
 }
 
 // They have 13, 16 and 27 segments of two pieces, so most plans outlive a division of the channels.
