@@ -273,6 +273,18 @@ test "other work in turns of 10 ms doesn't hold up pieces that are due twice as 
   expect_no_stall(turn: 10ms, slot: 1s, pieces: 200)
 }
 
+type TurnMs = Int where 1 <= it <= 20
+type SlotMs = Int where 200 <= it <= 3000
+type PieceCount = Int where 1 <= it <= 200
+
+test "no movie stalls for work that takes short turns, however close together the pieces are" (
+  turn_ms: TurnMs,
+  slot_ms: SlotMs,
+  pieces: PieceCount,
+) {
+  expect_no_stall(Duration.from_ms(turn_ms), Duration.from_ms(slot_ms), pieces)
+}
+
 // They have 13, 16 and 27 segments of two pieces, so most plans outlive a division of the channels.
 const bill = [film("abyss", 19_400), film("jaws", 24_000), film("titanic", 39_001)]
 
