@@ -100,7 +100,10 @@ pub fn Pace.keep_up(edit self, now: MonotonicTime) {
 
 // Returns the time on a clock that stands still while the server is held up.
 pub fn Pace.running_time(self, now: MonotonicTime) -> MonotonicTime {
-  min(now, @slot_began + @due) - @put_off
+  min(now, @due_at()) - @put_off
 }
+
+// When the transmitter's next job is due.
+pub fn Pace.due_at(self) -> MonotonicTime { @slot_began + @due }
 
 fn Pace.until_due(self, now: MonotonicTime) -> Duration { max(@due - (now - @slot_began), 0s) }

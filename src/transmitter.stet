@@ -77,10 +77,17 @@ fn send_slot(socket: net.Socket, settings: Settings, cues: [Cue]) {
 
   largest = cues.map(cue => cue.segment.bytes.size).max() else 0
   rounds = largest.ceil_div(wire.max_piece_size)
+  var woke_at = Clock.monotonic()
   for round in 0..rounds {
     pause =
       shared_state.change(Shared, (state, _) => state.until_round(round, rounds, Clock.monotonic()))
-    if tasks.sleep(pause) is not :woke { return }
+
+    // Even a sleep of no time gives the other tasks a turn, which may be longer than a round. So
+    // all the rounds that were due on waking are sent together, or the delays would add up.
+    if shared_state.read(Shared, state => state.pace.due_at()) > woke_at {
+      if tasks.sleep(pause) is not :woke { return }
+      woke_at = Clock.monotonic()
+    }
 
     boxes = shared_state.read(Shared, state => state.subscribers(Clock.monotonic()))
     if boxes.is_empty() { continue }
