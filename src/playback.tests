@@ -159,6 +159,14 @@ test "the buffer is enough, with less than a segment to spare, however the movie
   })
 }
 
+test "the buffer is enough for a cabin whose ticket took a millisecond longer than the pieces" {
+  feature = film("feature", 1600)
+  with_server([feature], "--segment-bytes 100", () => {
+    (heard, cabin) = with_box(25s, () => join(feature))
+    Cabin { ..cabin, told_at: cabin.told_at + 1ms }.expect_to_watch(heard)
+  })
+}
+
 test "a cabin that asks during or after a hold-up is told the right wait" {
   slot = each(10ms, 200ms, 1s)
   (begins, lasts) = (slot * each(1, 5, 9) / 10, each(60ms, 101ms, 700ms, 5s))
