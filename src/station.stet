@@ -210,12 +210,11 @@ pub fn Station.admit(edit self, cabin: u16, movie: Size, now: MonotonicTime) -> 
   claim result.plan.movie == movie
   claim every segment in 0..@cuts[movie].segment_count { result.plan.supplies_in_time(segment) }
 
-  // The buffer is enough, in bytes, for a cabin that plays each segment after its grace.
-  claim result.plan.fits_in(
-    result.buffer_bytes,
-    @cuts[movie],
-    pace.grace_slots(@settings.slot_length),
-  )
+  // The buffer is enough, in bytes, for a cabin that plays each segment after its grace, even if
+  // its wait was rounded up by a millisecond and its ticket took 100 ms longer than the pieces do.
+  spec slot = (old @settings).slot_length
+  spec lag = (pace.grace(slot).ms() + 1 + 100).ceil_div(slot.ms())
+  claim result.plan.fits_in(result.buffer_bytes, @cuts[movie], lag)
 
   @popularity.note(cabin, movie, now)
 
