@@ -52,7 +52,7 @@ These hold for every movie length, joining time and history. They're claimed of 
 - A delay of up to 100 ms doesn't put the timetable off, and a round of pieces that's so late is still sent before its segments play. No slot is brought forward, or put off without that being counted for the log.
 
 **The buffer**
-- In no slot do the segments that a cabin holds add up to more bytes than it was told, allowing for the grace and a short last segment. This counts whole slots. It leaves out the rounding of the wait to a millisecond, and any time by which the network delays the ticket more than the pieces.
+- In no slot do the segments that a cabin holds add up to more bytes than it was told, even if its ticket took 100 ms longer than the pieces to reach it. That no piece is sent before its slot is only tested.
 
 **Subscriptions**
 - A subscription is only begun for a sender that asked for it from the box's address, with a token that was accepted. The transmitter only sends to live subscribers.

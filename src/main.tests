@@ -79,7 +79,7 @@ test "a cabin is told its plan, its wait and its buffer" {
     wait(19s)
     ticket = plan_for("cabin", "titanic")
     expect ticket.movie == 1 and ticket.start_slot == 24 and ticket.slot_ms == 1000
-    expect 6000 < ticket.wait_ms <= 7000 and ticket.buffer_bytes == 1800
+    expect 6000 < ticket.wait_ms <= 7000 and ticket.buffer_bytes == 1900
     expect ticket.legs == [
       wire.Leg { channel: 4, first_segment: 0, segment_count: 8 },
       wire.Leg { channel: 3, first_segment: 8, segment_count: 16 },

@@ -5,6 +5,9 @@
 // box would drop, and skipping would break plans, so the whole timetable is put off instead.
 const max_catch_up = 100ms
 
+// How much longer than the pieces a ticket may take to reach its cabin.
+const max_ticket_delay = 100ms
+
 pub type SlotLength = Duration
   where 10ms <= it <= 1m and it == it.round_down(1ms), "must be whole milliseconds, from 10ms to 1m"
 
@@ -17,10 +20,10 @@ pub fn grace(slot_length: SlotLength) -> Duration {
   max(max_catch_up - slot_length / 10, 0s).round_up(1ms)
 }
 
-pub fn grace_slots(slot_length: SlotLength) -> Size {
-  claim result * slot_length.micros() >= grace(slot_length).micros()
-
-  grace(slot_length).ms().ceil_div(slot_length.ms())
+// Returns how many slots behind the timetable a cabin may play, which its buffer has to allow for.
+// Besides the grace, its wait is rounded up, and is counted from when its ticket arrives.
+pub fn lag_slots(slot_length: SlotLength) -> Size {
+  (grace(slot_length) + 1ms + max_ticket_delay).ms().ceil_div(slot_length.ms())
 }
 
 // - `slot_began`: when the slot that's on the air was due to begin.

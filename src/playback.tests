@@ -153,7 +153,11 @@ test "the buffer is enough, with less than a segment to spare, however the movie
 
     for cabin in cabins {
       cabin.expect_to_watch(heard)
-      expect cabin.ticket.buffer_bytes < cabin.most_bytes_held(cabin.received(heard)) + 100
+
+      // It's for the cabin whose ticket is slowest to arrive.
+      slowest = Cabin { ..cabin, told_at: cabin.told_at + 100ms }
+      slowest.expect_to_watch(heard)
+      expect cabin.ticket.buffer_bytes < slowest.most_bytes_held(slowest.received(heard)) + 100
       expect cabin.ticket.buffer_bytes <= feature.contents.size
     }
   })

@@ -228,7 +228,7 @@ pub fn Station.admit(edit self, cabin: u16, movie: Size, now: MonotonicTime) -> 
   Admission {
     plan,
     wait: @settings.slot_length * slots - elapsed + pace.grace(@settings.slot_length),
-    buffer_bytes: plan.buffer_bytes(@cuts[movie], lag: pace.grace_slots(@settings.slot_length)),
+    buffer_bytes: plan.buffer_bytes(@cuts[movie], lag: pace.lag_slots(@settings.slot_length)),
   }
 }
 
