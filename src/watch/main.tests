@@ -116,3 +116,36 @@ test "a viewer keeps its subscription when a flood crowds out its first renewals
     expect viewer.wait_for_exit(2m) == 0 and viewer.stdout() == titanic
   })
 }
+
+// Changes those segments of the server's only movie on disk, and has a viewer watch it.
+fn expect_to_lose(damaged: [Bool], options: Str) {
+  movie = titanic.bytes[..damaged.size * 1500]
+  scenarios.run(
+    server.main,
+    settings: "--listen 0.0.0.0:8090 --movies movies --segment-bytes 1500 {options}".words().list(),
+    files: [("movies/titanic", movie)],
+    other_programs: _ => main(),
+    () => {
+      var on_disk = copy movie, kept = List<u8>()
+      for segment, is_damaged in damaged {
+        if is_damaged {
+          on_disk[segment * 1500] ^= 1
+        } else {
+          kept.extend(movie[segment * 1500..][..1500])
+        }
+      }
+
+      main_host().edit_disk(disk => disk.files["movies/titanic"] = on_disk)
+      viewer = start_watching("titanic")
+      expect viewer.wait_for_exit(30m) == if damaged.has(true) { 1 } else { 0 }
+      expect viewer.stdout_bytes() == kept
+      for segment, is_damaged in damaged {
+        expect viewer.stderr().contains("segment {segment} was lost") == is_damaged
+      }
+    },
+  )
+}
+
+test "a viewer says what it lost, and ends, when the only movie has been overwritten" {
+  expect_to_lose([true, true, true], "")
+}
