@@ -149,3 +149,15 @@ fn expect_to_lose(damaged: [Bool], options: Str) {
 test "a viewer says what it lost, and ends, when the only movie has been overwritten" {
   expect_to_lose([true, true, true], "")
 }
+
+type Damage = List<Bool> where 1 <= it.size <= 9
+type SlotSeconds = Int where 1 <= it <= 60
+type FewChannels = Int where 1 <= it <= 4
+
+test "whatever is damaged, a viewer shows just the rest, and ends" (
+  damaged: Damage,
+  slot_seconds: SlotSeconds,
+  channels: FewChannels,
+) {
+  expect_to_lose(damaged, "--slot {slot_seconds}s --channels {channels} --max-wait 20m")
+}
