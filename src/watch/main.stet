@@ -74,8 +74,8 @@ fn watch(edit line: Line, lease: Lease, cabin: u16, title: Str) {
 // Shows each segment in order, and returns how many were lost.
 fn listen(edit line: Line, lease: Lease, ticket: Ticket, show: fn(take List<u8>)) -> Size {
   duration = Duration.from_ms(lease.duration_ms)
-  var receiver = receiver.new(ticket), lost_count = 0, renewed_at = Clock.monotonic()
-  var renews_at = renewed_at + duration / 3
+  var renewed_at = Clock.monotonic(), renews_at = renewed_at + duration / 3
+  var receiver = receiver.new(ticket, renewed_at), lost_count = 0
   while not receiver.is_done() and not tasks.is_canceled() {
     datagram = line.receive(renews_at) else {
       if Clock.monotonic() > renewed_at + duration { fail error.other("the server has gone") }
@@ -84,17 +84,18 @@ fn listen(edit line: Line, lease: Lease, ticket: Ticket, show: fn(take List<u8>)
       continue
     }
 
+    now = Clock.monotonic()
     match wire.decode_reply(datagram)?.answer {
       some(:token(token)) => line.use_token(token)
       some(:subscribed(renewed)) => {
         if renewed.run != ticket.run { fail error.other("the server has restarted") }
-        renewed_at = Clock.monotonic()
+        renewed_at = now
         renews_at = renewed_at + duration / 3
       }
-      else => if wire.decode_piece(datagram) is some(piece) { receiver.accept(piece) }
+      else => if wire.decode_piece(datagram) is some(piece) { receiver.accept(piece, now) }
     }
 
-    while receiver.next_outcome() is some(outcome) {
+    while receiver.next_outcome(now) is some(outcome) {
       match outcome {
         :whole(bytes) => show(bytes)
         :lost(segment) => {

@@ -32,10 +32,11 @@ fn stream() -> List<Piece> {
 }
 
 fn shown(pieces: [Piece]) -> Text {
-  var receiver = new(ticket), screen = ""
+  now = Clock.monotonic()
+  var receiver = new(ticket, now), screen = ""
   for piece in pieces {
-    receiver.accept(piece)
-    while receiver.next_outcome() is some(outcome) {
+    receiver.accept(piece, now)
+    while receiver.next_outcome(now) is some(outcome) {
       screen.add(match outcome {
         :whole(bytes) => "{bytes.utf8_lossy()} "
         :lost(segment) => "lost-{segment} "
@@ -55,6 +56,18 @@ test "a segment is lost only once the slot in which it plays is over" {
   without_first = stream()[1..]
   expect shown(without_first) == ""
   expect shown(without_first + halves(12, 0, 9, "next")) == "lost-0 upon time "
+}
+
+test "in silence, a segment is lost half a minute after the slot in which it plays" {
+  told_at = Clock.monotonic()
+  var receiver = new(ticket, told_at)
+
+  // The timetable has been put off by an hour, and slot 10 is on the air.
+  heard_at = told_at + 1h
+  receiver.accept(stream()[0], heard_at)
+  expect receiver.next_outcome(heard_at + 32s) is none
+  expect receiver.next_outcome(heard_at + 32_001ms) == :lost(0)
+  expect receiver.next_outcome(heard_at + 32_001ms) is none
 }
 
 test "a damaged segment is never shown" {
