@@ -435,6 +435,36 @@ test "a flood of renewals doesn't shut the cabins out" {
   })
 }
 
+type Call = subscribe | unsubscribe | listing
+
+// The calls are all waiting when the server next looks, and by then a renewal is due.
+fn expect_last_word_to_count(calls: [Call]) {
+  with_server([film("short", 1)], "", () => {
+    var box = dial(), is_wanted = true
+    expect box.ask(:subscribe) is :subscribed(_) and box.ask(:listing(0)) is :listing(_)
+    pass(10500ms)
+
+    main_host().pause(50ms)
+    for call in calls {
+      box.send(match call {
+        :subscribe => :subscribe
+        :unsubscribe => :unsubscribe
+        :listing => :listing(0)
+      })
+
+      if call is not :listing { is_wanted = call is :subscribe }
+    }
+
+    settled_at = Clock.monotonic() + 1s
+    while box.receive(settled_at) is not none {}
+    expect (box.receive(settled_at + 2s) is not none) == is_wanted
+  })
+}
+
+test "a box that unsubscribes and at once subscribes again is sent the channels" {
+  expect_last_word_to_count([:unsubscribe, :subscribe])
+}
+
 test "a hold-up that's longer than a lease skips nothing, if the box went on renewing" {
   with_poseidon(1s, () => {
     (heard, cabin) = watch_through_hold_up(1s, ahead: each(1s, 500ms, 100ms), lasts: 45s)
