@@ -465,6 +465,14 @@ test "a box that unsubscribes and at once subscribes again is sent the channels"
   expect_last_word_to_count([:unsubscribe, :subscribe])
 }
 
+type Calls = List<Call> where it.size <= 100
+
+test "whatever a box sends in a burst, its last word decides whether it's sent the channels" (
+  calls: Calls,
+) {
+  expect_last_word_to_count(calls)
+}
+
 test "a hold-up that's longer than a lease skips nothing, if the box went on renewing" {
   with_poseidon(1s, () => {
     (heard, cabin) = watch_through_hold_up(1s, ahead: each(1s, 500ms, 100ms), lasts: 45s)
