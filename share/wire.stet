@@ -105,7 +105,10 @@ pub fn decode_request(datagram: [u8]) -> Request? {
 }
 
 // Looks only at the kind, which is quicker than decoding.
-pub fn may_be_subscribe(datagram: [u8]) -> Bool { datagram.get(magic.size) == Kind.subscribe.code }
+pub fn may_change_subscription(datagram: [u8]) -> Bool {
+  code = datagram.get(magic.size)
+  code == Kind.subscribe.code or code == Kind.unsubscribe.code
+}
 
 fn read_request(kind: Kind, edit fields: Cursor) -> Request {
   id = fields.be32()

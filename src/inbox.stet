@@ -14,28 +14,28 @@ const max_waiting = 4096
 
 pub data Datagram { sender: net.Peer, bytes: List<u8> }
 
-// The box's renewals have a line of their own. The two lines take turns, so neither can shut the
-// other out.
+// The box's requests to subscribe and unsubscribe have a line of their own, which keeps them in
+// order. The two lines take turns, so neither can shut the other out.
 pub type Inbox {
   box: addr.Addr,
-  renewals: Deque<Datagram> = Deque(),
+  urgent: Deque<Datagram> = Deque(),
   others: Deque<Datagram> = Deque(),
-  was_renewal_last: Bool = false,
+  was_urgent_last: Bool = false,
 }
 
 pub fn new(box: addr.Addr) -> Inbox { Inbox { box } }
 
-pub fn Inbox.is_empty(self) -> Bool { @renewals.is_empty() and @others.is_empty() }
+pub fn Inbox.is_empty(self) -> Bool { @urgent.is_empty() and @others.is_empty() }
 
 // Drops the datagram if its line is full.
 pub fn Inbox.put(edit self, sender: net.Peer, bytes: [u8]) {
-  is_renewal =
-    wire.may_be_subscribe(bytes) and sender.endpoint()?.address.unmapped() == @box.unmapped()
-  edit line = if is_renewal { @renewals } else { @others }
+  is_urgent =
+    wire.may_change_subscription(bytes) and sender.endpoint()?.address.unmapped() == @box.unmapped()
+  edit line = if is_urgent { @urgent } else { @others }
   if line.size < max_waiting { line.push_back(Datagram { sender, bytes }) }
 }
 
 pub fn Inbox.next(edit self) -> Datagram? {
-  @was_renewal_last = not @renewals.is_empty() and (@others.is_empty() or not @was_renewal_last)
-  if @was_renewal_last { @renewals.pop_front() } else { @others.pop_front() }
+  @was_urgent_last = not @urgent.is_empty() and (@others.is_empty() or not @was_urgent_last)
+  if @was_urgent_last { @urgent.pop_front() } else { @others.pop_front() }
 }
