@@ -405,19 +405,31 @@ fn answers_to(client: Line) -> List<Answer> {
   answers
 }
 
+// The subscription goes ahead of the requests that are waiting, and they're all answered.
+fn expect_to_be_heard_first(edit box: Line) {
+  main_host().pause(50ms)
+  for _ in 0..250 { box.send(:listing(0)) }
+  box.send(:subscribe)
+
+  answers = answers_to(box)
+  expect answers.size == 251
+  expect answers.find_where(answer => answer is :subscribed(_)) is some(place) and place < 10
+}
+
 test "a renewal that's due goes ahead of the requests that are waiting, and they're all answered" {
   with_server([film("short", 1)], "--slot 1m", () => {
     var box = dial()
     expect box.ask(:subscribe) is :subscribed(_)
     pass(each(10s, 29s))
+    expect_to_be_heard_first(edit box)
+  })
+}
 
-    main_host().pause(50ms)
-    for _ in 0..250 { box.send(:listing(0)) }
-    box.send(:subscribe)
-
-    answers = answers_to(box)
-    expect answers.size == 251
-    expect answers.find_where(answer => answer is :subscribed(_)) is some(place) and place < 10
+test "the first subscription after a start goes ahead of the requests that are waiting" {
+  with_server([film("short", 1)], "--slot 1m", () => {
+    var box = dial()
+    expect box.ask(:listing(0)) is :listing(_)
+    expect_to_be_heard_first(edit box)
   })
 }
 
