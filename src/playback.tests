@@ -433,6 +433,22 @@ test "the first subscription after a start goes ahead of the requests that are w
   })
 }
 
+type Parting = falls_silent | unsubscribes
+type Absence = Int where 10 <= it <= 200
+
+test "a box that has been away for ten seconds or more is heard first, however it left" (
+  parting: Parting,
+  seconds: Absence,
+) {
+  with_server([film("short", 1)], "--slot 1m", () => {
+    var box = dial()
+    expect box.ask(:subscribe) is :subscribed(_)
+    if parting is :unsubscribes { expect box.ask(:unsubscribe) == :unsubscribed }
+    pass(1s * seconds)
+    expect_to_be_heard_first(edit box)
+  })
+}
+
 test "a flood of renewals doesn't shut the cabins out" {
   with_server([film("short", 1)], "--slot 1m", () => {
     var box = dial(), other = dial()
