@@ -27,5 +27,5 @@
 - A delay of up to 100 ms makes no piece late, whatever the slot's length. PROTOCOL.md's grace sees to that, and counts toward `--max-wait`.
 - If the server falls more than 100 ms behind, it puts the whole timetable off by that delay, and logs it. No segment is skipped, but every playing movie, and every wait that was already told, is held up by as much.
 - A subscription lasts 30 seconds unless it's renewed. Time by which the timetable is put off doesn't count.
-- Requests that come faster than the server can answer are dropped. While a renewal is due, it drops more of the cabins', so as to hear the box.
+- Requests that come faster than the server can answer are dropped. While a renewal is due or nobody is subscribed, it drops more of the cabins', so as to hear the box.
 - A lost piece isn't sent again on request. `watch` leaves its segment out, says so, and exits with 1 at the end. If every channel is silent, it waits 30 seconds longer first.

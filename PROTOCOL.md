@@ -28,7 +28,7 @@ The token shows that the sender's address isn't forged. Send 0 at first. A reque
 | 0xfe | refused | reason (1): 1 for no such movie, 2 if the sender isn't the box, 3 if there are four subscriptions already |
 
 ## Pieces
-A box should renew its subscription after 10 seconds, and try again at least once a second until it's answered. From then until the subscription lapses, its renewals go ahead of other requests.
+A box should renew its subscription after 10 seconds, and try again at least once a second until it's answered. From then on, and whenever nobody is subscribed, its requests to subscribe go ahead of the cabins'.
 
 A subscriber is sent every channel, at the address and port that it subscribed from. In each slot a channel carries one segment or nothing. A segment is sent in pieces of up to 1,400 bytes, which are spread over the first nine tenths of the slot. A piece's kind is 0x40, and its fields are:
 

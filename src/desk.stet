@@ -40,7 +40,7 @@ fn next_datagram(socket: net.Socket) -> tasks.Next<Datagram> {
   }
 
   // This leaves less time for answering cabins, so it's only done until the box has been heard.
-  if shared_state.read(Shared, state => state.is_renewal_due(Clock.monotonic())) {
+  if shared_state.read(Shared, state => state.is_box_awaited(Clock.monotonic())) {
     take_in_backlog(socket)
   }
 

@@ -2,7 +2,7 @@
 //
 // When requests come faster than they can be answered, the system drops them blindly, and losing
 // the box's renewals would cut off every cabin. Taking a datagram in is much quicker than answering
-// it. So while a renewal is due, the desk keeps the socket's buffer clear, and the inbox chooses
+// it. So while the box is awaited, the desk keeps the socket's buffer clear, and the inbox chooses
 // what to drop.
 import addr
 import net

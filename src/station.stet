@@ -265,6 +265,6 @@ pub fn Station.subscribers(self, now: MonotonicTime) -> List<net.Peer> {
   @subscriptions.current(@pace.running_time(now))
 }
 
-pub fn Station.is_renewal_due(self, now: MonotonicTime) -> Bool {
-  @subscriptions.is_renewal_due(@pace.running_time(now))
+pub fn Station.is_box_awaited(self, now: MonotonicTime) -> Bool {
+  @subscriptions.is_box_awaited(@pace.running_time(now))
 }

@@ -64,6 +64,7 @@ pub fn Subscriptions.current(self, now: MonotonicTime) -> List<net.Peer> {
   @ends.filter_map((caller, end) => if now < end { caller } else { none })
 }
 
-pub fn Subscriptions.is_renewal_due(self, now: MonotonicTime) -> Bool {
-  @ends.any((_, end) => 0s < end - now <= renewal_window)
+// Nobody is subscribed, or a renewal is due.
+pub fn Subscriptions.is_box_awaited(self, now: MonotonicTime) -> Bool {
+  @ends.all((_, end) => end <= now) or @ends.any((_, end) => 0s < end - now <= renewal_window)
 }
