@@ -25,10 +25,10 @@ Each file in the folder is a movie, and its name is its title. This one lasts te
 | `--segment-bytes` | 500000 | A segment's size, up to 16 MiB. The defaults make 4 Mbit/s |
 | `--max-wait` | 10m | The longest that any cabin waits, up to 24h |
 
-PROTOCOL.md has all that you need to write a box or a cabin.
+If the machine has several addresses, give `--listen` the one that the box calls (NOTES.md says why). PROTOCOL.md has all that you need to write a box or a cabin.
 
 ## How it works
-A movie's first channel repeats all of it. Each further one repeats a shorter opening part, and halves the wait. These are the figures for a two-hour movie:
+A movie's first two channels repeat all of it, and each further one repeats a shorter opening part. Each channel halves the wait. These are the figures for a two-hour movie:
 
 | Channels | 4 | 5 | 6 | 7 | 8 | 9 | 10 |
 |-|-|-|-|-|-|-|-|
@@ -60,8 +60,9 @@ These hold for every movie length, joining time and history. They're claimed of 
 
 ## What's only tested, or checked at run time
 - The proofs stop at the ticket and at the segments that are ready to send. Cutting those into pieces, sending each lineup in its own slot, sleeping until each round is due and writing the log are tested. src/playback.tests follows plans by the clock against the real server on a simulated network, with slots from 10 ms to 7 s, hold-ups, and channels that move back and forth under hundreds of plans.
+- No proof says that the server keeps up, since it may always put the timetable off. The compiler checks that it makes no blocking call on a file while it serves. That a slow disk or other work on its core stalls no movie is tested, in simulation.
 - The bytes of each datagram are tested against PROTOCOL.md. That a token can't be used from another address is tested, and so is when a token or a lease runs out.
-- That the box's renewals get through a flood is tested, in simulation and by slow/flood.stet. It isn't certain: a flood that's faster than the server can even read still loses some, so the box has to keep trying.
+- That the box's requests get through a flood, and in order, is tested in simulation. slow/flood.stet tries its renewals in a real one. It isn't certain: a flood that's faster than the server can even read still loses some, so the box has to keep trying.
 - That the division gives the least total wait is tested against trying every division of three movies. That each movie gets its share in the end is tested too.
 - A segment is checked against its CRC-32 each time that it's read from disk, and it's proved that none is made ready without passing. The viewer checks it again. That catches damage, and not tampering. The rest of the viewer is only tested.
 - test/run.stet runs the built programs with the most channels, movies and cabins, and the largest segment.
