@@ -59,3 +59,92 @@ fn weight(row: Size, column: Size) -> u8 {
 
   field.inverse(u8(max_columns + row) ^ u8(column))
 }
+
+// The numbers of a group's pieces that didn't arrive, and of its spares that did.
+data Group { holes: List<Size> = [], spares: List<u32> = [] }
+
+// Fills in the pieces that are missing, and uses up one spare for each. Returns none if no piece is
+// missing, or if there are too few spares. A wrong spare gives a wrong result, so check it.
+// - `pieces`: those that arrived, by their offsets.
+// - `spares`: those that arrived, by their numbers.
+pub fn rebuild(
+  size: Size,
+  pieces: Map<u32, List<u8>>,
+  edit spares: Map<u32, List<u8>>,
+) -> List<u8>? {
+  if size == 0 or pieces.size + spares.size < piece_count(size) { return none }
+  groups = sort_into_groups(size, pieces, spares)
+  if groups.all(group => group.holes.is_empty()) { return none }
+  if groups.any(group => group.spares.size < group.holes.size) { return none }
+
+  var segment = List.filled(size, u8(0))
+  for piece in 0..piece_count(size) {
+    if find_piece(size, pieces, piece) is some(bytes) { put_piece(edit segment, piece, bytes) }
+  }
+
+  for group in groups { fill_holes(edit segment, group, edit spares) }
+  segment
+}
+
+// A piece of the wrong size counts as missing.
+fn find_piece(size: Size, pieces: Map<u32, List<u8>>, piece: Size) -> [u8]? {
+  offset = piece * max_piece_size
+  bytes = try pieces.get(u32(offset))
+  if bytes.size == min(size - offset, max_piece_size) { bytes[..] } else { none }
+}
+
+// Spares that such a segment can't have are left out.
+fn sort_into_groups(
+  size: Size,
+  pieces: Map<u32, List<u8>>,
+  spares: Map<u32, List<u8>>,
+) -> List<Group> {
+  var groups = List.filled(group_count(size), Group {})
+  for piece in 0..piece_count(size) {
+    if find_piece(size, pieces, piece) is none { groups[group_at(size, piece)].holes.push(piece) }
+  }
+
+  for number, bytes in spares {
+    if number < max_rows * groups.size and bytes.size == spare_size(size) {
+      groups[group_at(size, piece_count(size) + number)].spares.push(number)
+    }
+  }
+
+  groups
+}
+
+// The holes are zeros so far. So a spare that's made from the segment as it stands differs from the
+// real one by the weighted sum of just the missing pieces, which gives one equation for them.
+fn fill_holes(edit segment: [u8], group: Group, edit spares: Map<u32, List<u8>>) {
+  groups = group_count(segment.size)
+  var equations = List<List<u8>>()
+  for number in group.spares[..group.holes.size] {
+    var sum = spares.swap_remove(number) else panic("each spare is in one group")
+    field.add_multiple(edit sum, 1, make_spare(segment, number))
+    equations.push(group.holes.map(piece => weight(number / groups, piece / groups)) + sum)
+  }
+
+  solve(edit equations)
+  for at, piece in group.holes {
+    put_piece(edit segment, piece, equations[at][group.holes.size..])
+  }
+}
+
+// Each equation is a weight for each unknown, followed by the sum. This is Gauss-Jordan
+// elimination, which leaves each unknown as the sum of its own equation. With weights from a Cauchy
+// matrix, no pivot is ever zero.
+fn solve(edit equations: [List<u8>]) {
+  for at in 0..equations.size {
+    var pivot = List.filled(equations[at].size, u8(0))
+    field.add_multiple(edit pivot, field.inverse(equations[at][at]), equations[at])
+    for edit equation in equations { field.add_multiple(edit equation, equation[at], pivot) }
+    equations[at] = pivot
+  }
+}
+
+// The last piece may be short, and then the rest of `bytes` is padding.
+fn put_piece(edit segment: [u8], piece: Size, bytes: [u8]) {
+  edit room = segment[piece * max_piece_size..]
+  count = min(room.size, max_piece_size)
+  room[..count].copy_from(bytes[..count])
+}

@@ -1,4 +1,6 @@
 import crc
+import random
+import sim
 
 test spare_count {
   500_000, 0   => 0
@@ -22,4 +24,77 @@ test "spares hold what they should" {
   expect crc.crc32(0, spares_for(ramp(1401), 1).join([])) == 0xf1b1_162a
   expect crc.crc32(0, spares_for(ramp(269_000), 5).join([])) == 0x1f27_33a0
   expect crc.crc32(0, spares_for(ramp(500_000), 16).join([])) == 0xfc62_4087
+}
+
+// A segment, with its pieces and spares in the order that they're sent.
+data Sent { segment: List<u8>, pieces: Size, datagrams: List<List<u8>> }
+
+fn send(size: Size, strength: Strength) -> Sent {
+  var rng = random.new(u64(size))
+  segment = List.filled_by(size, _ => u8(rng.below(256)))
+  pieces = segment.chunks(1400).map(piece => copy piece)
+  Sent { pieces: pieces.size, datagrams: pieces + spares_for(segment, strength), segment }
+}
+
+fn Sent.expect_to_survive(self, lost: [Int]) {
+  var pieces = Map<u32, List<u8>>(), spares = Map<u32, List<u8>>()
+  for place, bytes in reverse @datagrams {
+    if lost.has(place) { continue }
+    if place < @pieces {
+      pieces[u32(place * 1400)] = bytes
+    } else {
+      spares[u32(place - @pieces)] = bytes
+    }
+  }
+
+  rebuilt = rebuild(@segment.size, pieces, edit spares)
+  if pieces.size == @pieces { expect rebuilt is none } else { expect rebuilt == @segment }
+}
+
+fn Sent.expect_to_survive_run(self, first: Int, strength: Strength) {
+  @expect_to_survive(List.filled_by(min(strength, @pieces), at => first + at))
+}
+
+test "a small segment survives every pair of losses, and every run" {
+  strength: Strength = each(1, 2, 3, 16, 64)
+  sent = send(each(1, 1399, 1400, 1401, 2800, 2801, 9000), strength)
+  for first in 0..sent.datagrams.size {
+    sent.expect_to_survive_run(first, strength)
+    for second in first..sent.datagrams.size { sent.expect_to_survive([first, second]) }
+  }
+}
+
+test "where another group begins, a segment survives losses at its ends and among its spares" {
+  strength: Strength = each(1, 7, 64)
+  sent = send(each(268_800, 268_801, 537_601), strength)
+  for first in [0, sent.pieces - 3, sent.pieces - 1] { sent.expect_to_survive_run(first, strength) }
+  sent.expect_to_survive([0, sent.datagrams.size - 1])
+  sent.expect_to_survive([sent.pieces - 1, sent.pieces - 7])
+}
+
+type SomeSize = Int where 1 <= it <= 900_000
+type SomeStrength = Int where 1 <= it <= 64
+
+test "any segment survives any two losses, or any run" (size: SomeSize, strength: SomeStrength) {
+  sent = send(size, strength)
+  sent.expect_to_survive([Sim.below(sent.pieces), Sim.below(sent.datagrams.size)])
+  sent.expect_to_survive_run(Sim.below(sent.pieces), strength)
+}
+
+test "a group survives any losses that are no more than its spares" (
+  pieces: SomeStrength,
+  seed: u64,
+) {
+  sent = send(pieces * 1400 - 700, 64)
+  var rng = random.new(seed), places = List.filled_by(sent.datagrams.size, place => place)
+  rng.shuffle(edit places)
+  sent.expect_to_survive(places[sent.pieces..])
+}
+
+test "with too few spares, or ones that don't fit, nothing is rebuilt and none is used up" {
+  sent = send(2801, 2)
+  second = each((u32(64), sent.datagrams[4]), (u32(1), List.filled(1399, u8(0))))
+  var spares = Map.of_pairs([(u32(0), sent.datagrams[3]), second])
+  expect rebuild(2801, Map.of_pairs([(u32(0), sent.datagrams[0])]), edit spares) is none
+  expect spares.size == 2
 }
