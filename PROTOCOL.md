@@ -30,7 +30,7 @@ The token shows that the sender's address isn't forged. Send 0 at first. A reque
 ## Pieces
 A box should renew its subscription after 10 seconds, and try again at least once a second until it's answered. From then on, and whenever nobody is subscribed, its requests to subscribe go ahead of the cabins'.
 
-A subscriber is sent every channel, at the address and port that it subscribed from. In each slot a channel carries one segment or nothing. A segment is sent in pieces of up to 1,400 bytes, which are spread over the first nine tenths of the slot. A piece's kind is 0x40, and its fields are:
+A subscriber is sent every channel, at the address and port that it subscribed from. In each slot a channel carries one segment or nothing. A segment is sent in pieces of 1,400 bytes, the last of which may be shorter. They and any spares are spread over the first nine tenths of the slot. A piece's kind is 0x40, and its fields are:
 
     run (4) | slot (8) | channel (2) | movie (2) | segment (4)
     | bytes in the segment (4) | CRC-32 of the segment (4) | offset in the segment (4) | bytes
@@ -40,4 +40,45 @@ Time is cut into numbered slots, and a movie into segments that each play for on
 
 Segment 0 plays when the wait is up, and each later segment one slot after the one before it. The wait lasts until the start slot is over. If a slot is shorter than a second, it also has a grace of 100 ms less a tenth of a slot, so that a piece can be 100 ms late and still be in time. The buffer holds the segments that are arriving, waiting or playing, and allows for the grace, and for a plan that takes 100 ms longer than the pieces to reach the cabin.
 
+If the server is held up for over 100 ms, by its disk or by anything else, it puts the whole timetable off by as much, and doesn't tell the cabins. Nothing is skipped, so a cabin should wait for a late segment. The slot numbers in the pieces show how far the timetable has got.
+
 The run is a random number that changes when the server restarts. A plan is good only for its own run.
+
+## Spares
+With `--repair N` above 0, a segment's pieces are followed by its spares, in order of number, on the same channel and in the same slot. A box or a cabin may drop them. A spare's kind is 0x41, and its fields are a piece's, with a number in place of the offset:
+
+    run (4) | slot (8) | channel (2) | movie (2) | segment (4)
+    | bytes in the segment (4) | CRC-32 of the segment (4) | number, from 0 (4) | bytes
+
+They make up for the loss of any two of the segment's pieces and spares, or of any run of up to N of them. If the segment has fewer than N pieces, the run may be as long as it has pieces.
+
+### What they hold
+For a segment of S bytes, with `ceil` rounding up:
+
+| | | For 500,000 bytes, and N = 16 |
+|-|-|-|
+| Pieces | K = ceil(S / 1400) | 358 |
+| Groups | G = ceil(K / 192) | 2 |
+| Bytes in each spare | L = min(S, 1400) | 1,400 |
+| Spares | G × max(2, ceil(min(N, K) / G)) | 16 |
+
+A cabin needs only S, and isn't told N. With `div` rounding down:
+- Piece i, whose offset is 1400 × i, is in group i mod G, and its column is i div G. A short last piece counts as padded with zeros to L bytes.
+- Spare j is in group (K + j) mod G, and its row is j div G, which is below 64.
+
+Bytes are added and multiplied in GF(256), with the polynomial 0x11d. So adding and subtracting are both XOR, and 2 × 0x80 = 0x1d. Each byte of a spare is the sum, over the pieces in its group, of the piece's byte in the same position times
+
+    weight(row, column) = 1 / ((192 + row) XOR column)
+
+For example, the segment `75 70` has the two spares `e9 b3` and `f5 d5`.
+
+### Rebuilding
+A group that lacks n pieces can be rebuilt from any n of its spares.
+1. From each of those spares, subtract the group's pieces that arrived, each times its weight. That leaves n equations in the n missing pieces.
+2. Solve them, as by Gauss-Jordan elimination. The weights form a Cauchy matrix, so there's always one solution, and no pivot is zero.
+3. Once every group is whole, join the pieces, cut them to S bytes, and check the segment's CRC-32. If it fails, don't play it. A spare was wrong, and the missing pieces or other spares may still come.
+
+So that a wrong spare can't spoil a segment whose pieces all arrive:
+- Drop a spare that's from another run, that the plan doesn't call for, or whose row or length is impossible.
+- Take the segment's size and CRC-32 from its pieces, and use only spares that agree. If no piece has come, don't go by the spares' own until the segment is about to play.
+- Don't go by a spare's slot to tell how far the timetable has got.

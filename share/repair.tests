@@ -17,9 +17,9 @@ test spare_count {
 
 fn ramp(size: Size) -> List<u8> { List.filled_by(size, at => u8(at % 251)) }
 
-// These were worked out by another program, since a round trip would miss a slip that's in both the
-// making and the rebuilding.
-test "spares hold what they should" {
+// These were worked out from PROTOCOL.md by another program. A round trip would miss a slip that's
+// in both the making and the rebuilding.
+test "spares hold what PROTOCOL.md says" {
   expect spares_for("up", 16) == [[0xe9, 0xb3], [0xf5, 0xd5]]
   expect crc.crc32(0, spares_for(ramp(1401), 1).join([])) == 0xf1b1_162a
   expect crc.crc32(0, spares_for(ramp(269_000), 5).join([])) == 0x1f27_33a0

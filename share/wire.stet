@@ -15,6 +15,7 @@ table Kind     | code: u8 {
   subscribe    | 0x03
   unsubscribe  | 0x04
   piece        | 0x40
+  spare        | 0x41
   token        | 0x80
   listing      | 0x81
   plan         | 0x82
@@ -70,6 +71,19 @@ pub data Piece {
   segment_size: u32,
   segment_checksum: u32,
   offset: u32,
+  bytes: List<u8>,
+}
+
+// One of a segment's spare pieces, which are numbered from 0. repair.stet makes their bytes.
+pub data Spare {
+  run: u32,
+  slot: u64,
+  channel: u16,
+  movie: u16,
+  segment: u32,
+  segment_size: u32,
+  segment_checksum: u32,
+  number: u32,
   bytes: List<u8>,
 }
 
@@ -206,6 +220,40 @@ fn read_piece(edit fields: Cursor) -> Piece {
     segment_size: fields.be32(),
     segment_checksum: fields.be32(),
     offset: fields.be32(),
+    bytes: fields.bytes(fields.remaining()),
+  }
+}
+
+pub fn Spare.encode(self) -> List<u8> {
+  var body = List<u8>()
+  body.put_be32(@run)
+  body.put_be64(@slot)
+  body.put_be16(@channel)
+  body.put_be16(@movie)
+  body.put_be32(@segment)
+  body.put_be32(@segment_size)
+  body.put_be32(@segment_checksum)
+  body.put_be32(@number)
+  body.extend(@bytes)
+  seal(:spare, body)
+}
+
+pub fn decode_spare(datagram: [u8]) -> Spare? {
+  if checked_kind(datagram) != :spare { return none }
+  var fields = fields_of(datagram)
+  read_spare(edit fields) catch _ { none }
+}
+
+fn read_spare(edit fields: Cursor) -> Spare {
+  Spare {
+    run: fields.be32(),
+    slot: fields.be64(),
+    channel: fields.be16(),
+    movie: fields.be16(),
+    segment: fields.be32(),
+    segment_size: fields.be32(),
+    segment_checksum: fields.be32(),
+    number: fields.be32(),
     bytes: fields.bytes(fields.remaining()),
   }
 }

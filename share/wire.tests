@@ -18,6 +18,12 @@ test "a piece reads back as it was written" (piece: Piece) {
     <= max_datagram_size
 }
 
+test "a spare reads back as it was written, and is never taken for anything else" (spare: Spare) {
+  expect decode_spare(spare.encode()) == spare
+  expect decode_piece(spare.encode()) is none and decode_reply(spare.encode()) is none
+  expect Spare { ..spare, bytes: List.filled(max_piece_size, u8(0)) }.encode().size <= 1452
+}
+
 test "a datagram that's changed or cut short is dropped" (request: Request, flip: u8) {
   var datagram = request.encode()
   at = Sim.below(datagram.size)
@@ -93,4 +99,22 @@ test "a piece is laid out as PROTOCOL.md says" {
   expect piece.encode()
     == from_hex("434d 40 00000001 0000000000000002 0003 0004")
       + from_hex("00000005 00000006 00000007 00000008 09 513c742d")
+}
+
+test "a spare is laid out as PROTOCOL.md says" {
+  spare = Spare {
+    run: 1,
+    slot: 2,
+    channel: 3,
+    movie: 4,
+    segment: 5,
+    segment_size: 6,
+    segment_checksum: 7,
+    number: 8,
+    bytes: [9],
+  }
+
+  expect spare.encode()
+    == from_hex("434d 41 00000001 0000000000000002 0003 0004")
+      + from_hex("00000005 00000006 00000007 00000008 09 75be251b")
 }
