@@ -9,6 +9,7 @@ import net
 import serving
 import shared_state
 import tasks
+import /share/repair { Strength }
 import ./cut { SegmentSize }
 import ./desk
 import ./library { Movie }
@@ -30,6 +31,7 @@ data Options is cli.Cli {
   slot: SlotLength = 1s,  // how long one segment plays, from 10ms to 1m
   segment_bytes: SegmentSize = 500_000,  // how many bytes of a movie play in one slot
   max_wait: MaxWait = 10m,  // the longest that any cabin may have to wait
+  repair: Strength = 0,  // how many datagrams in a row a cabin can lose, from 0 to 64
 } where channels * segment_bytes <= max_slot_bytes, "--channels times --segment-bytes is over 1 GiB"
 
 // The exit code is 2 for a bad option, and 1 for any other failure.
@@ -42,6 +44,7 @@ fn main() -> u8 {
     channel_count: options.channels,
     slot_length: options.slot,
     max_wait: options.max_wait,
+    repair: options.repair,
   }
 
   state = station.new(movies, settings, Clock.monotonic())

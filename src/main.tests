@@ -111,6 +111,9 @@ test "an option that's out of range is refused" {
       "--slot 10500us",
       "--segment-bytes 0",
       "--max-wait 25h",
+      "--repair 65",
+      "--repair -1",
+      "--repair some",
       "--channels 65 --segment-bytes 16777216",
     )
     expect run_command("--listen 127.0.0.1:8090 --movies movies {bad}").exit_code == 2

@@ -4,7 +4,8 @@ import random
 import sim
 import tasks
 import server/scenarios { checkpoint, main_host }
-import /share/wire { Answer, Piece, Question, Ticket }
+import /share/repair
+import /share/wire { Answer, Piece, Question, Spare, Ticket }
 import ./main
 import ./pace
 import ./watch/line { Line }
@@ -516,5 +517,69 @@ test "a box that isn't renewing gets 30 seconds of the stream, however long the 
     main_host().pause(each(1ms, 5s, 45s))
     while box.receive(Clock.monotonic() + 1m) is not none { pieces += 1 }
     expect pieces == 30
+  })
+}
+
+data Aired { at: MonotonicTime, datagram: List<u8> }
+
+// Subscribes before slot 0, and returns all that comes until the end of that many slots of 1 s.
+fn record(slots: Int) -> List<Aired> {
+  var box = dial(), aired = List<Aired>()
+  expect box.ask(:subscribe) is :subscribed(_)
+  var end = Clock.monotonic() + 1s
+  while box.receive(end) is some(datagram) {
+    aired.push(Aired { at: Clock.monotonic(), datagram })
+    end = aired[0].at + 1s * slots - 1ms
+  }
+
+  aired
+}
+
+test "spares follow their segment's pieces, and together they're spread over nine tenths of a slot" {
+  feature = film("feature", 5600)
+  with_server([feature], "--repair 2", () => {
+    aired = record(slots: 1)
+    expect aired.map(one => (one.at - aired[0].at).ms()) == [0, 150, 300, 450, 600, 750]
+
+    pieces = aired[..4].filter_map(one => wire.decode_piece(one.datagram))
+    expect pieces.flat_map(piece => piece.bytes) == feature.contents
+    for number, bytes in repair.spares_for(feature.contents, 2) {
+      expect wire.decode_spare(aired[4 + number].datagram) == Spare {
+        run: pieces[0].run,
+        slot: 0,
+        channel: 0,
+        movie: 0,
+        segment: 0,
+        segment_size: 5600,
+        segment_checksum: pieces[0].segment_checksum,
+        number: u32(number),
+        bytes,
+      }
+    }
+  })
+}
+
+test "every segment has its own spares, a silent channel has none, and without repair none has" {
+  (option, full, last) = each(("--repair 3", 3, 2), ("--repair 0", 0, 0), ("", 0, 0))
+  with_server([poseidon], "--segment-bytes 14000 --channels 3 {option}", () => {
+    aired = record(slots: 8)
+    firsts =
+      aired.filter_map(one => wire.decode_piece(one.datagram)).filter(piece => piece.offset == 0)
+    spares = aired.filter_map(one => wire.decode_spare(one.datagram))
+
+    // Two of the channels are silent for two slots each.
+    expect firsts.size == 20 and spares.size == 18 * full + 2 * last
+    for piece in firsts {
+      own = spares.filter(spare => spare.slot == piece.slot and spare.channel == piece.channel)
+      expect own.map(spare => spare.segment)
+        == List.filled(if piece.segment == 5 { last } else { full }, piece.segment)
+    }
+  })
+}
+
+test "with --repair 16, spares add under 12% to a channel's bytes" {
+  (option, bytes) = each(("--repair 16", 536_986), ("", 513_962))
+  with_server([film("feature", 500_000)], option, () => {
+    expect record(slots: 1).sum(one => one.datagram.size) == bytes and bytes <= 575_637
   })
 }

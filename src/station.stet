@@ -3,6 +3,7 @@ import addr
 import error
 import net
 import shared_state { SharedState, Visitor }
+import /share/repair { Strength }
 import ./carousel { Carousel, Lineup }
 import ./cut { Cut }
 import ./library { Movie }
@@ -32,6 +33,7 @@ pub data Settings {
   channel_count: ChannelCount,
   slot_length: SlotLength,
   max_wait: MaxWait,
+  repair: Strength,
 }
 
 // Returns the longest wait for a movie that starts once in every `gap` slots.

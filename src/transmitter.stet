@@ -2,13 +2,14 @@
 import net
 import shared_state
 import tasks
-import /share/wire { Piece }
+import /share/repair { Strength }
+import /share/wire { Piece, Spare }
 import ./carousel { Airing, Lineup }
 import ./library { Movie, Segment }
 import ./station { Settings, Shared, Station }
 
-// A segment that has been read and checked, with its place in the timetable.
-data Cue { slot: Size, channel: Size, airing: Airing, segment: Segment }
+// A segment that has been read and checked, with its spares and its place in the timetable.
+data Cue { slot: Size, channel: Size, airing: Airing, segment: Segment, spares: List<List<u8>> }
 
 // Returns once it's canceled.
 pub fn run(socket: net.Socket, movies: [Movie], settings: Settings) {
@@ -22,14 +23,16 @@ pub fn run(socket: net.Socket, movies: [Movie], settings: Settings) {
 
     logged = put_off
 
-    (_, upcoming) =
-      tasks.all(() => send_slot(socket, settings, on_air), () => read_slot(movies, lineup))
+    (_, upcoming) = tasks.all(
+      () => send_slot(socket, settings, on_air),
+      () => read_slot(movies, lineup, settings.repair),
+    )
     on_air = upcoming
   }
 }
 
 // A channel whose segment is damaged or can't be read stays silent for the slot.
-fn read_slot(movies: [Movie], lineup: Lineup) -> List<Cue> {
+fn read_slot(movies: [Movie], lineup: Lineup, strength: Strength) -> List<Cue> {
   // Each cue is what the lineup has for its channel, and no channel has two.
   claim every cue in result {
     cue.slot == lineup.slot and lineup.airings.get(cue.channel) == some(some(cue.airing))
@@ -60,7 +63,8 @@ fn read_slot(movies: [Movie], lineup: Lineup) -> List<Cue> {
       continue
     }
 
-    cues.push(Cue { slot: lineup.slot, channel, airing, segment })
+    spares = repair.spares_for(segment.bytes, strength)
+    cues.push(Cue { slot: lineup.slot, channel, airing, segment, spares })
   }
 
   cues
@@ -69,14 +73,13 @@ fn read_slot(movies: [Movie], lineup: Lineup) -> List<Cue> {
 // Returns false if the server is stopping.
 fn let_others_run() -> Bool { tasks.yield_now() }
 
-// Returns when the next slot is due. Each round has the next piece of every channel's segment.
+// Returns when the next slot is due. Each round has the next piece or spare of every channel.
 fn send_slot(socket: net.Socket, settings: Settings, cues: [Cue]) {
   claim before Udp.reply_all(_, to, _, _) {
     last Station.subscribers returned boxes and boxes.has(to)
   }
 
-  largest = cues.map(cue => cue.segment.bytes.size).max() else 0
-  rounds = largest.ceil_div(wire.max_piece_size)
+  rounds = cues.map(cue => cue.piece_count() + cue.spares.size).max() else 0
   var woke_at = Clock.monotonic()
   for round in 0..rounds {
     pause =
@@ -92,7 +95,7 @@ fn send_slot(socket: net.Socket, settings: Settings, cues: [Cue]) {
     boxes = shared_state.read(Shared, state => state.subscribers(Clock.monotonic()))
     if boxes.is_empty() { continue }
 
-    datagrams = cues.filter_map(cue => cue.datagram(settings.run, round * wire.max_piece_size))
+    datagrams = cues.filter_map(cue => cue.datagram(settings.run, round))
     bytes = datagrams.join([])
     sizes = datagrams.map(datagram => Int(datagram.size))
 
@@ -104,9 +107,16 @@ fn send_slot(socket: net.Socket, settings: Settings, cues: [Cue]) {
   _ = tasks.sleep(rest)
 }
 
-// Returns none if the segment ends before `offset`.
-fn Cue.datagram(self, run: u32, offset: Size) -> List<u8>? {
-  if offset >= @segment.bytes.size { return none }
+fn Cue.piece_count(self) -> Size { repair.piece_count(@segment.bytes.size) }
+
+// The pieces go first, and then the spares. Returns none once they have all gone.
+fn Cue.datagram(self, run: u32, round: Size) -> List<u8>? {
+  if round < @piece_count() { return @piece(run, round * wire.max_piece_size).encode() }
+  number = round - @piece_count()
+  if number < @spares.size { @spare(run, number).encode() } else { none }
+}
+
+fn Cue.piece(self, run: u32, offset: Size) -> Piece {
   Piece {
     run,
     slot: u64(@slot),
@@ -117,5 +127,19 @@ fn Cue.datagram(self, run: u32, offset: Size) -> List<u8>? {
     segment_checksum: @segment.checksum,
     offset: u32(offset),
     bytes: @segment.bytes[offset..].first_items(wire.max_piece_size),
-  }.encode()
+  }
+}
+
+fn Cue.spare(self, run: u32, number: Size) -> Spare {
+  Spare {
+    run,
+    slot: u64(@slot),
+    channel: u16(@channel),
+    movie: u16(@airing.movie),
+    segment: u32(@airing.segment),
+    segment_size: u32(@segment.bytes.size),
+    segment_checksum: @segment.checksum,
+    number: u32(number),
+    bytes: @spares[number],
+  }
 }
