@@ -35,6 +35,11 @@ pub fn spare_count(size: Size, strength: Strength) -> Size {
   groups * max(min(strength, piece_count(size)).ceil_div(groups), 2)
 }
 
+// The bytes in all of a segment's spares.
+pub fn spare_bytes(size: Size, strength: Strength) -> Size {
+  spare_count(size, strength) * spare_size(size)
+}
+
 // Pieces and spares are counted together, in the order that they're sent.
 fn group_at(size: Size, place: Size) -> Size { place % group_count(size) }
 

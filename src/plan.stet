@@ -2,6 +2,7 @@
 // movie begins to play one slot later, when its first segment has arrived.
 part proofs/plan
 
+import /share/repair { Strength }
 import ./cut { Cut }
 
 // The channel carries the segments from `first` up to `end`, one in each slot.
@@ -48,23 +49,36 @@ spec fn Plan.holds(self, segment: Int, slot: Int, lag: Int) -> Bool {
     and any leg in @legs { leg.has(segment) and @arrival_slot(leg, segment) <= slot }
 }
 
-spec fn Plan.bytes_held_of(self, count: Int, cut: Cut, slot: Int, lag: Int) -> Int {
+spec fn Plan.bytes_held_of(
+  self,
+  count: Int,
+  cut: Cut,
+  strength: Strength,
+  slot: Int,
+  lag: Int,
+) -> Int {
   range_list(0, count)
-    .sum(segment => if @holds(segment, slot, lag) { cut.bytes_in(segment) } else { 0 })
+    .sum(segment => if @holds(segment, slot, lag) { cut.room_for(segment, strength) } else { 0 })
 }
 
-// In no slot do the segments that the cabin holds add up to more than `bytes`.
-pub spec fn Plan.fits_in(self, bytes: Int, cut: Cut, lag: Int) -> Bool {
-  every slot: Size { @bytes_held_of(cut.segment_count, cut, slot, lag) <= bytes }
+// In no slot do the segments that the cabin holds, and all their spares, add up to more than
+// `bytes`.
+pub spec fn Plan.fits_in(self, bytes: Int, cut: Cut, strength: Strength, lag: Int) -> Bool {
+  every slot: Size {
+    @bytes_held_of(cut.segment_count, cut, strength, slot, lag) <= bytes
+  }
 }
 
-pub fn Plan.buffer_bytes(self, cut: Cut, lag: Size) -> Size {
+pub fn Plan.buffer_bytes(self, cut: Cut, strength: Strength, lag: Size) -> Size {
   proved require every segment in 0..cut.segment_count { @supplies_in_time(segment) }
-  claim @fits_in(result, cut, lag) and result <= cut.size
+  claim @fits_in(result, cut, strength, lag) and result <= cut.total_room(strength)
+  claim if strength == 0 { result <= cut.size }
 
-  bytes = min(@buffer_segments(lag) * cut.segment_size, cut.size)
-  prove every slot: Size { @bytes_held_of(cut.segment_count, cut, slot, lag) <= bytes } by {
-    held_were_brought(self, cut, slot, lag, cut.segment_count)
+  bytes = min(@buffer_segments(lag) * cut.most_room(strength), cut.total_room(strength))
+  prove every slot: Size {
+    @bytes_held_of(cut.segment_count, cut, strength, slot, lag) <= bytes
+  } by {
+    held_were_brought(self, cut, strength, slot, lag, cut.segment_count)
     prove brought(@legs, max(slot - @start + 1, 0), cut.segment_count)
       <= arrived(@legs, max(slot - @start + 1, 0))
   }

@@ -583,3 +583,67 @@ test "with --repair 16, spares add under 12% to a channel's bytes" {
     expect record(slots: 1).sum(one => one.datagram.size) == bytes and bytes <= 575_637
   })
 }
+
+// The cabin keeps each spare from when its segment's first piece comes until that has been played.
+fn Cabin.most_bytes_held_with(self, aired: [Aired]) -> Int {
+  spares = aired.filter_map(one => wire.decode_spare(one.datagram))
+  var heard = List<Heard>()
+  for one in aired {
+    piece = wire.decode_piece(one.datagram) else continue
+    own = spares.filter(spare => spare.slot == piece.slot and spare.channel == piece.channel)
+    segment_size = piece.segment_size + u32(own.sum(spare => spare.bytes.size))
+    heard.push(Heard { at: one.at, piece: Piece { ..piece, segment_size } })
+  }
+
+  @most_bytes_held(@received(heard))
+}
+
+test "the buffer is enough for the spares too, with less than a segment and its spares left over" {
+  feature = film("feature", each(1, 4200, 4201, 30_000, 33_600))
+  with_server([feature], "--segment-bytes 4200 --channels {each(1, 4)} --repair 16", () => {
+    (aired, cabins) = tasks.all(
+      () => record(slots: 28),
+      () => List.filled_by(8, _ => {
+        pass(1s)
+        join(feature)
+      }),
+    )
+
+    for cabin in cabins {
+      held = Cabin { ..cabin, told_at: cabin.told_at + 100ms }.most_bytes_held_with(aired)
+      expect held <= cabin.ticket.buffer_bytes < held + 8400
+    }
+  })
+}
+
+// Runs a server, and returns what a cabin is told of its movie after that long.
+fn plan_for_long_movie(feature: Film, option: Str, after: Duration) -> Ticket {
+  options = "--listen 127.0.0.1:8090 --movies movies --channels 5 --segment-bytes 1000 {option}"
+  server = main_host().start_command(options)
+
+  // Reading 7,200 segments from the simulated disk takes longer than a scene waits for a start.
+  expect scenarios.becomes_true(1m, () => server.stdout().contains("listening"))
+  var cabin = dial()
+  expect cabin.ask(:listing(0)) is :listing(listing)
+    and listing.channels == 5
+    and listing.longest_wait_ms == 482_000
+
+  pass(after)
+  ticket = join(feature).ticket
+  server.signal(:term)
+  expect server.wait_for_exit(1s) == 0
+  Ticket { ..ticket, run: 0 }
+}
+
+test "repair changes nothing in a listing or a plan but the buffer" {
+  feature = Film { title: "feature", contents: List.filled(7_200_000, u8(7)) }
+  after = each(0s, 500s)
+  scenarios.run(main.main, autostart: false, files: [("movies/feature", feature.contents)], () => {
+    plain = plan_for_long_movie(feature, "", after)
+    expect plan_for_long_movie(feature, "--repair 0", after) == plain
+
+    // Each segment is one piece, and has two spares.
+    expect plan_for_long_movie(feature, "--repair 16", after)
+      == Ticket { ..plain, buffer_bytes: 3 * plain.buffer_bytes }
+  })
+}

@@ -212,11 +212,12 @@ pub fn Station.admit(edit self, cabin: u16, movie: Size, now: MonotonicTime) -> 
   claim result.plan.movie == movie
   claim every segment in 0..@cuts[movie].segment_count { result.plan.supplies_in_time(segment) }
 
-  // The buffer is enough, in bytes, for a cabin that plays each segment after its grace, even if
-  // its wait was rounded up by a millisecond and its ticket took 100 ms longer than the pieces do.
+  // The buffer is enough, in bytes, for a cabin that keeps every spare and plays each segment after
+  // its grace, even if its wait was rounded up by a millisecond and its ticket took 100 ms longer
+  // than the pieces do.
   spec slot = (old @settings).slot_length
   spec lag = (pace.grace(slot).ms() + 1 + 100).ceil_div(slot.ms())
-  claim result.plan.fits_in(result.buffer_bytes, @cuts[movie], lag)
+  claim result.plan.fits_in(result.buffer_bytes, @cuts[movie], @settings.repair, lag)
 
   @popularity.note(cabin, movie, now)
 
@@ -230,7 +231,11 @@ pub fn Station.admit(edit self, cabin: u16, movie: Size, now: MonotonicTime) -> 
   Admission {
     plan,
     wait: @settings.slot_length * slots - elapsed + pace.grace(@settings.slot_length),
-    buffer_bytes: plan.buffer_bytes(@cuts[movie], lag: pace.lag_slots(@settings.slot_length)),
+    buffer_bytes: plan.buffer_bytes(
+      @cuts[movie],
+      @settings.repair,
+      lag: pace.lag_slots(@settings.slot_length),
+    ),
   }
 }
 

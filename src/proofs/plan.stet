@@ -20,20 +20,33 @@ proof fn brought_grows(legs: [Leg], slots: Int, segment: Int) {
 }
 
 // Each of the first `count` segments that's held or has been played was brought by some leg.
-proof fn held_were_brought(plan: Plan, cut: Cut, slot: Int, lag: Size, count: Int) {
+proof fn held_were_brought(
+  plan: Plan,
+  cut: Cut,
+  strength: Strength,
+  slot: Int,
+  lag: Size,
+  count: Int,
+) {
   require 0 <= count <= cut.segment_count
   require every segment in 0..cut.segment_count { plan.supplies_in_time(segment) }
   decreases count
 
   spec slots = max(slot - plan.start + 1, 0)
   spec played = max(slot - lag - plan.play_slot(0), 0)
-  spec bytes = plan.bytes_held_of(count, cut, slot, lag)
-  claim bytes <= (brought(plan.legs, slots, count) - min(played, count)) * cut.segment_size
-  claim bytes <= min(count * cut.segment_size, cut.size)
+  spec bytes = plan.bytes_held_of(count, cut, strength, slot, lag)
+  claim bytes <= (brought(plan.legs, slots, count) - min(played, count)) * cut.most_room(strength)
+  claim bytes
+    <= if count < cut.segment_count {
+      count * cut.room_for(0, strength)
+    } else {
+      cut.total_room(strength)
+    }
+
   claim if count <= played { bytes == 0 }
 
   if count > 0 {
-    held_were_brought(plan, cut, slot, lag, count - 1)
+    held_were_brought(plan, cut, strength, slot, lag, count - 1)
     brought_grows(plan.legs, slots, count - 1)
   }
 }
