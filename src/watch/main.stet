@@ -97,7 +97,7 @@ fn listen(edit line: Line, lease: Lease, ticket: Ticket, show: fn(take List<u8>)
 
     while receiver.next_outcome(now) is some(outcome) {
       match outcome {
-        :whole(bytes) => show(bytes)
+        :whole(bytes) | :rebuilt(bytes) => show(bytes)
         :lost(segment) => {
           Log.line("segment {segment} was lost")
           lost_count += 1

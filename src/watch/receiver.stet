@@ -1,27 +1,35 @@
 // Follows a plan, and puts its pieces back together into the movie's segments.
 import crc
-import /share/wire { Piece, Ticket }
+import /share/wire { Piece, Spare, Ticket }
+import ./spares { Label, Spares }
 
-type Assembly { size: u32, checksum: u32, parts: Map<u32, List<u8>> = Map(), filled: Size = 0 }
+type Assembly { label: Label, parts: Map<u32, List<u8>> = Map(), filled: Size = 0 }
 
 // When no pieces come, the channels may be silent or the server may be held up. So slots are only
 // taken to go by unheard after this long.
 const patience = 30s
 
+// A spare can only be checked against what a piece says of its segment. So if no piece has come,
+// the spares wait until this long before the segment plays.
+const last_call = 50ms
+
 // `latest_slot` was on the air at `latest_at`, going by the last piece, or at first by the ticket.
+// Spares have no say in that, or a wrong one could make a segment overdue.
 pub type Receiver {
   ticket: Ticket,
+  wait_ends: MonotonicTime,
   assemblies: Map<Int, Assembly> = Map(),
+  spares: Map<Int, Spares> = Map(),
   next_segment: Size = 0,
   latest_slot: u64,
   latest_at: MonotonicTime,
 }
 
-pub type Outcome = whole(List<u8>) | lost(segment: Size)
+pub type Outcome = whole(List<u8>) | rebuilt(List<u8>) | lost(segment: Size)
 
 pub fn new(take ticket: Ticket, now: MonotonicTime) -> Receiver {
-  latest_at = now + Duration.from_ms(ticket.wait_ms)
-  Receiver { latest_slot: ticket.start_slot, latest_at, ticket }
+  wait_ends = now + Duration.from_ms(ticket.wait_ms)
+  Receiver { wait_ends, latest_slot: ticket.start_slot, latest_at: wait_ends, ticket }
 }
 
 pub fn Receiver.is_done(self) -> Bool {
@@ -33,41 +41,81 @@ pub fn Receiver.accept(edit self, piece: Piece, now: MonotonicTime) {
   if piece.run != @ticket.run { return }
   @latest_slot = piece.slot
   @latest_at = now
-  if piece.segment < @next_segment or not @is_planned(piece) { return }
+  if not @is_awaited(piece.slot, piece.channel, piece.movie, piece.segment) { return }
 
-  edit assembly = @assemblies.get_or_insert(piece.segment, Assembly {
-    size: piece.segment_size,
-    checksum: piece.segment_checksum,
-  })
-
+  label = Label { size: piece.segment_size, checksum: piece.segment_checksum }
+  edit assembly = @assemblies.get_or_insert(piece.segment, Assembly { label })
   if assembly.parts.has(piece.offset) { return }
   assembly.parts[piece.offset] = piece.bytes
   assembly.filled += piece.bytes.size
 }
 
-fn Receiver.is_planned(self, piece: Piece) -> Bool {
-  step = @slots_since_start(piece.slot)
-  piece.movie == @ticket.movie
+pub fn Receiver.accept_spare(edit self, spare: Spare) {
+  if spare.run != @ticket.run or @has_arrived(spare.segment) { return }
+  if not @is_awaited(spare.slot, spare.channel, spare.movie, spare.segment) { return }
+  @spares.get_or_insert(spare.segment, spares.new()).add(spare)
+}
+
+// The plan calls for that segment there and then, and it's still to be shown.
+fn Receiver.is_awaited(self, slot: u64, channel: u16, movie: u16, segment: u32) -> Bool {
+  step = @slots_since_start(slot)
+  segment >= @next_segment
+    and movie == @ticket.movie
     and @ticket.legs.any(
-      leg => leg.channel == piece.channel
+      leg => leg.channel == channel
         and 0 <= step < leg.segment_count
-        and piece.segment == leg.first_segment + step
+        and segment == leg.first_segment + step
     )
+}
+
+fn Receiver.has_arrived(self, segment: Size) -> Bool {
+  @assemblies.get(segment) is some(assembly) and assembly.filled >= assembly.label.size
 }
 
 fn Receiver.slots_since_start(self, slot: u64) -> i128 { i128(slot) - i128(@ticket.start_slot) }
 
-// Returns the next segment once it's whole. It's lost if it's damaged, or if the slot in which it
-// should have played has gone by. Until then, this returns none.
+// Returns the next segment once it's whole, or can be rebuilt. It's lost if it's damaged, or if the
+// slot in which it should have played has gone by. Until then, this returns none.
 pub fn Receiver.next_outcome(edit self, now: MonotonicTime) -> Outcome? {
   if @is_done() { return none }
   segment = @next_segment
-  has_arrived = @assemblies.get(segment) is some(assembly) and assembly.filled >= assembly.size
-  if not has_arrived and not @is_overdue(segment, now) { return none }
+  outcome: Outcome = if @has_arrived(segment) {
+    if @assemblies.get(segment)?.checked_bytes() is some(bytes) {
+      :whole(bytes)
+    } else {
+      :lost(segment)
+    }
+  } else if @rebuild(segment, now) is some(bytes) {
+    :rebuilt(bytes)
+  } else if @is_overdue(segment, now) {
+    :lost(segment)
+  } else {
+    return none
+  }
 
   @next_segment += 1
-  bytes = @assemblies.swap_remove(segment)?.checked_bytes() else return :lost(segment)
-  :whole(bytes)
+  @assemblies.swap_remove(segment)
+  @spares.swap_remove(segment)
+  outcome
+}
+
+fn Receiver.rebuild(edit self, segment: Size, now: MonotonicTime) -> List<u8>? {
+  is_last_chance = now >= @last_call_for(segment) or @is_overdue(segment, now)
+  edit held = @spares.get(segment) else return none
+  match @assemblies.get(segment) {
+    some(assembly) => held.rebuild(assembly.label, assembly.parts, is_last_chance)
+    none => if is_last_chance { held.rebuild_alone() } else { none }
+  }
+}
+
+fn Receiver.last_call_for(self, segment: Size) -> MonotonicTime {
+  @wait_ends + Duration.from_ms(@ticket.slot_ms) * segment - last_call
+}
+
+// Returns when to ask for an outcome again, even if nothing more has come by then.
+pub fn Receiver.wakes_at(self, asked_at: MonotonicTime) -> MonotonicTime? {
+  due = @last_call_for(@next_segment)
+  if @spares.has(@next_segment) and due > asked_at { due } else { none }
 }
 
 fn Receiver.is_overdue(self, segment: Size, now: MonotonicTime) -> Bool {
@@ -76,8 +124,8 @@ fn Receiver.is_overdue(self, segment: Size, now: MonotonicTime) -> Bool {
 }
 
 fn Assembly.checked_bytes(self) -> List<u8>? {
-  claim if result is some(bytes) { crc.crc32(0, bytes) == @checksum }
+  claim if result is some(bytes) { crc.crc32(0, bytes) == @label.checksum }
 
   joined = @parts.entry_list().sorted_by(part => part.key).flat_map(part => part.value)
-  if joined.size == @size and crc.crc32(0, joined) == @checksum { joined } else { none }
+  if @label.fits(joined) { joined } else { none }
 }

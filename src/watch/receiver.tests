@@ -1,3 +1,5 @@
+import /share/repair
+
 // Segment 0 is on channel 7 in slot 10. Segments 1 and 2 are on channel 3, in slots 10 and 11.
 const ticket = Ticket {
   run: 1,
@@ -39,6 +41,7 @@ fn shown(pieces: [Piece]) -> Text {
     while receiver.next_outcome(now) is some(outcome) {
       screen.add(match outcome {
         :whole(bytes) => "{bytes.utf8_lossy()} "
+        :rebuilt(bytes) => "rebuilt-{bytes.utf8_lossy()} "
         :lost(segment) => "lost-{segment} "
       })
     }
@@ -86,4 +89,146 @@ test "a piece that the plan doesn't call for is dropped" {
     Piece { ..wrong, segment: 1 },
   )
   expect shown([stray] + stream()) == "once upon time "
+}
+
+// Returns segment 0's pieces, as the server cuts them.
+fn pieces_of(bytes: [u8]) -> List<Piece> {
+  List.filled_by(bytes.size.ceil_div(1400), at => Piece {
+    ..stream()[0],
+    segment_size: u32(bytes.size),
+    segment_checksum: crc.crc32(0, bytes),
+    offset: u32(at * 1400),
+    bytes: bytes[at * 1400..].first_items(1400),
+  })
+}
+
+fn spares_of(bytes: [u8]) -> List<Spare> {
+  made = repair.spares_for(bytes, 4)
+  List.filled_by(made.size, number => Spare {
+    run: 1,
+    slot: 10,
+    channel: 7,
+    movie: 2,
+    segment: 0,
+    segment_size: u32(bytes.size),
+    segment_checksum: crc.crc32(0, bytes),
+    number: u32(number),
+    bytes: made[number],
+  })
+}
+
+// It has six pieces and four spares.
+const opening = List.filled_by(7500, at => u8(at % 251))
+
+// The spares come first, a second before segment 0 plays. It waits until then for the outcomes.
+fn outcomes(early: [Spare], pieces: [Piece]) -> List<Outcome> {
+  now = Clock.monotonic()
+  var receiver = new(ticket, now - 2s), found = List<Outcome>()
+  for spare in early {
+    receiver.accept_spare(spare)
+    while receiver.next_outcome(now) is some(outcome) { found.push(outcome) }
+  }
+
+  for piece in pieces {
+    receiver.accept(piece, now)
+    while receiver.next_outcome(now) is some(outcome) { found.push(outcome) }
+  }
+
+  if receiver.wakes_at(now) is some(later) and receiver.next_outcome(later) is some(outcome) {
+    found.push(outcome)
+  }
+
+  found
+}
+
+type Place = Int where 0 <= it < 10
+
+test "a segment is shown once, when any six of its ten datagrams have come" (order: [Place]) {
+  now = Clock.monotonic()
+  (pieces, extras) = (pieces_of(opening), spares_of(opening))
+  var receiver = new(ticket, now), heard = Set<Int>()
+  for place in order + [9, 8, 7, 6, 5, 4, 3, 2, 1, 0] {
+    if place < 6 {
+      receiver.accept(pieces[place], now)
+    } else {
+      receiver.accept_spare(extras[place - 6])
+    }
+
+    outcome = receiver.next_outcome(now)
+    if heard.add(place) and heard.size == 6 {
+      expect outcome == if heard.all(one => one < 6) { :whole(opening) } else { :rebuilt(opening) }
+    } else {
+      expect outcome is none
+    }
+  }
+}
+
+test "a spare that the plan doesn't call for, or that's from another run, is dropped" {
+  good = spares_of(opening)[0]
+  expect outcomes([good], pieces_of(opening)[1..]) == [:rebuilt(opening)]
+
+  stray = each(
+    Spare { ..good, run: 9 },
+    Spare { ..good, movie: 9 },
+    Spare { ..good, channel: 3 },
+    Spare { ..good, slot: 9 },
+    Spare { ..good, slot: 99 },
+    Spare { ..good, segment: 1 },
+  )
+  expect outcomes([stray], pieces_of(opening)[1..]) == []
+}
+
+type Fault = byte(u16) | size(u32) | checksum(u32) | number(u8) | slot(u64) | cut(u16) | substitute
+
+fn spoil(take spare: Spare, fault: Fault) -> Spare {
+  match fault {
+    :byte(at) => spare.bytes[at % 1400] ^= 1
+    :size(size) => spare.segment_size = size
+    :checksum(checksum) => spare.segment_checksum = checksum
+    :number(number) => spare.number = number
+    :slot(slot) => spare.slot = slot
+    :cut(size) => spare.bytes.truncate(size)
+    :substitute => return spares_of("nope")[0]
+  }
+
+  spare
+}
+
+test "wrong spares spoil no segment whose pieces all come, and never get a wrong one shown" (
+  faults: [Fault; 4],
+) {
+  good = spares_of(opening)
+  wrong = List.filled_by(4, at => spoil(good[at], faults[at]))
+  for lost in 0..=6 {
+    // With no piece at all, a forged spare can't be told from a real one. See NOTES.md.
+    if lost == 6 and faults.has(:substitute) { continue }
+    found = outcomes(wrong, pieces_of(opening)[lost..])
+    expect found == [:whole(opening)] or found == [:rebuilt(opening)] or (found == [] and lost > 0)
+  }
+}
+
+test "a good spare makes up for a lost piece, after a wrong one has failed to" {
+  good = spares_of(opening)
+  wrong = spoil(good[0], each(Fault.byte(0), :checksum(1), :size(7000), :substitute))
+  expect outcomes([wrong, good[1]], pieces_of(opening)[1..]) == [:rebuilt(opening)]
+}
+
+test "spares alone make a segment just before it plays, and until then its piece may still come" {
+  told_at = Clock.monotonic()
+  var receiver = new(ticket, told_at)
+  receiver.accept_spare(spares_of("once")[1])
+  expect receiver.next_outcome(told_at + 2949ms) is none
+  expect receiver.wakes_at(told_at + 2949ms) == told_at + 2950ms
+  expect receiver.wakes_at(told_at + 2950ms) is none
+  expect receiver.next_outcome(told_at + 2950ms) == :rebuilt(copy "once".bytes)
+
+  expect outcomes(spares_of("nope"), pieces_of("once")) == [:whole(copy "once".bytes)]
+}
+
+test "spares alone are tried before a segment is given up, even if the clock says there's time" {
+  now = Clock.monotonic()
+  var receiver = new(ticket, now)
+  receiver.accept_spare(spares_of("once")[0])
+  receiver.accept(halves(12, 0, 9, "next")[0], now)
+  expect receiver.next_outcome(now) == :rebuilt(copy "once".bytes)
 }
