@@ -55,11 +55,30 @@ fn watch(edit line: Line, lease: Lease, cabin: u16, title: Str) {
     "starts in {Duration.from_ms(ticket.wait_ms)}, and needs a buffer of {ticket.buffer_bytes} bytes"
   )
 
+  var repaired_count = 0
+  lost_count = play(edit line, lease, ticket, edit repaired_count) catch e {
+    report_repairs(repaired_count)
+    fail e
+  }
+
+  report_repairs(repaired_count)
+  if lost_count > 0 { fail error.other("segments lost: {lost_count}") }
+}
+
+fn report_repairs(count: Int) {
+  if count > 0 { Log.line("segments repaired: {count}") }
+}
+
+// Writes the movie to standard output, and returns how many segments were lost.
+fn play(edit line: Line, lease: Lease, ticket: Ticket, edit repaired_count: Int) -> Size {
   // The queue keeps a slow player from holding up the listening.
   Queue.new<List<u8>>(tasks.unlimited).with_handle(screen => {
     (lost_count, _) = tasks.all(
       () => {
-        count = listen(edit line, lease, ticket, bytes => { _ = queue.put(screen, bytes) })
+        count = listen(edit line, lease, ticket, edit repaired_count, bytes => {
+          _ = queue.put(screen, bytes)
+        })
+
         queue.close(screen)
         count
       },
@@ -67,37 +86,51 @@ fn watch(edit line: Line, lease: Lease, cabin: u16, title: Str) {
         while queue.pop(screen) is :ok(bytes) { io.write_stdout(bytes) }
       },
     )
-    if lost_count > 0 { fail error.other("segments lost: {lost_count}") }
+    lost_count
   })
 }
 
 // Shows each segment in order, and returns how many were lost.
-fn listen(edit line: Line, lease: Lease, ticket: Ticket, show: fn(take List<u8>)) -> Size {
+fn listen(
+  edit line: Line,
+  lease: Lease,
+  ticket: Ticket,
+  edit repaired_count: Int,
+  show: fn(take List<u8>),
+) -> Size {
   duration = Duration.from_ms(lease.duration_ms)
-  var renewed_at = Clock.monotonic(), renews_at = renewed_at + duration / 3
-  var receiver = receiver.new(ticket, renewed_at), lost_count = 0
+  var now = Clock.monotonic(), renewed_at = now, renews_at = renewed_at + duration / 3
+  var receiver = receiver.new(ticket, now), lost_count = 0
   while not receiver.is_done() and not tasks.is_canceled() {
-    datagram = line.receive(renews_at) else {
-      if Clock.monotonic() > renewed_at + duration { fail error.other("the server has gone") }
-      line.send(:subscribe)
-      renews_at = Clock.monotonic() + 1s
-      continue
-    }
-
+    received = line.receive(min(receiver.wakes_at(now) else renews_at, renews_at))
     now = Clock.monotonic()
-    match wire.decode_reply(datagram)?.answer {
-      some(:token(token)) => line.use_token(token)
-      some(:subscribed(renewed)) => {
-        if renewed.run != ticket.run { fail error.other("the server has restarted") }
-        renewed_at = now
-        renews_at = renewed_at + duration / 3
+    if received is some(datagram) {
+      match wire.decode_reply(datagram)?.answer {
+        some(:token(token)) => line.use_token(token)
+        some(:subscribed(renewed)) => {
+          if renewed.run != ticket.run { fail error.other("the server has restarted") }
+          renewed_at = now
+          renews_at = renewed_at + duration / 3
+        }
+        else => if wire.decode_piece(datagram) is some(piece) {
+          receiver.accept(piece, now)
+        } else if wire.decode_spare(datagram) is some(spare) {
+          receiver.accept_spare(spare)
+        }
       }
-      else => if wire.decode_piece(datagram) is some(piece) { receiver.accept(piece, now) }
+    } else if now >= renews_at {
+      if now > renewed_at + duration { fail error.other("the server has gone") }
+      line.send(:subscribe)
+      renews_at = now + 1s
     }
 
     while receiver.next_outcome(now) is some(outcome) {
       match outcome {
-        :whole(bytes) | :rebuilt(bytes) => show(bytes)
+        :whole(bytes) => show(bytes)
+        :rebuilt(bytes) => {
+          show(bytes)
+          repaired_count += 1
+        }
         :lost(segment) => {
           Log.line("segment {segment} was lost")
           lost_count += 1

@@ -1,0 +1,248 @@
+// These tests run the real server and the real viewer, with faulty wiring between them.
+import net
+import random
+import tasks
+import server/scenarios { HostProcess, main_host }
+import /share/wire { Spare }
+import /src/main as server
+import ./main as viewer
+
+with scenarios
+
+// One of a segment's datagrams. Its place counts pieces and spares together, in the order sent.
+data Passing { segment: Int, place: Int, spare: Spare?, datagram: List<u8> }
+
+fn identify(datagram: [u8]) -> Passing? {
+  if wire.decode_piece(datagram) is some(piece) {
+    return Passing { segment: piece.segment, place: piece.offset / 1400, spare: none, datagram }
+  }
+
+  spare = try wire.decode_spare(datagram)
+  place = Int(spare.segment_size).ceil_div(1400) + spare.number
+  Passing { segment: spare.segment, place, spare, datagram }
+}
+
+// - `lost`: the segment and the place of each datagram that's lost, whenever it's sent.
+// - `spoils`: a segment whose spares have their contents changed.
+// - `reverses`: each slot's datagrams are held until it's nearly over, and then come backward,
+//   twice.
+// - `lasts`: after this long, nothing gets through.
+data Wiring {
+  lost: List<(Int, Int)> = [],
+  drops_spares: Bool = false,
+  spoils: Int? = none,
+  reverses: Bool = false,
+  lasts: Duration = 1h,
+}
+
+fn Wiring.pass(self, passing: Passing) -> List<u8>? {
+  if @lost.has((passing.segment, passing.place)) { return none }
+  spare = passing.spare else return passing.datagram
+  if @drops_spares { return none }
+  if @spoils != passing.segment { return passing.datagram }
+  Spare { ..spare, bytes: spare.bytes.map(byte => byte ^ 0x55) }.encode()
+}
+
+fn run_of(segment: Int, first: Int, count: Size) -> List<(Int, Int)> {
+  List.filled_by(count, at => (segment, first + at))
+}
+
+// `shown_in_time` has, for each segment, the bytes that had been written just before it had to
+// play.
+data Viewing { exit_code: Int?, shown: List<u8>, report: Text, shown_in_time: List<Size> }
+
+fn receive(socket: net.Socket, limit: Duration) -> (List<u8>, net.Peer)? {
+  var bytes = List<u8>()
+  :ok(_, sender) =
+    tasks.limit_waits(limit, () => Udp.receive(socket, edit bytes, 1452)) else return none
+  (bytes, sender)
+}
+
+// The viewer calls `near`, and `far` is connected to the server.
+type Relay { wiring: Wiring, near: net.Socket, far: net.Socket, cabin: net.Peer }
+
+fn Relay.carry_requests(self) {
+  while receive(@near, forever) is some((request, _)) { _ = Udp.write(@far, request) }
+}
+
+// Returns `shown_in_time`, once the viewer has ended.
+fn Relay.carry_channels(self, process: HostProcess) -> List<Size> {
+  var deadlines = List<MonotonicTime>(), shown_in_time = List<Size>(), held = List<List<u8>>()
+  cut_at = Clock.monotonic() + @wiring.lasts
+  loop {
+    if deadlines.get(shown_in_time.size) is some(due) and Clock.monotonic() >= due {
+      shown_in_time.push(process.stdout_bytes().size)
+    }
+
+    (datagram, _) = receive(@far, 5ms) else {
+      if process.exit_code() is not none { return shown_in_time }
+      @send_backward(replace(edit held, []))
+      continue
+    }
+
+    if Clock.monotonic() > cut_at { continue }
+    if identify(datagram) is some(passing) {
+      passed = @wiring.pass(passing) else continue
+      if @wiring.reverses { held.push(passed) } else { _ = Udp.reply(@near, @cabin, passed) }
+      continue
+    }
+
+    // It may look as much as 5 ms after a deadline, so they're 10 ms early.
+    if wire.decode_reply(datagram)?.answer is some(:plan(ticket)) {
+      deadlines = List.filled_by(ticket.legs.sum(leg => Int(leg.segment_count)), segment => {
+        Clock.monotonic() + Duration.from_ms(ticket.wait_ms + segment * ticket.slot_ms - 10)
+      })
+    }
+
+    _ = Udp.reply(@near, @cabin, datagram)
+  }
+}
+
+// A simulated socket holds 256 datagrams, so this pauses to let the viewer read them.
+fn Relay.send_backward(self, datagrams: [List<u8>]) {
+  for at, datagram in reverse datagrams {
+    for _ in 0..2 { _ = Udp.reply(@near, @cabin, datagram) }
+    if at % 100 == 0 { _ = tasks.sleep(1ms) }
+  }
+}
+
+fn watch_through(wiring: Wiring, movie: [u8], options: Str = "--repair 16") -> Viewing {
+  var viewings = List<Viewing>()
+  scenarios.run(
+    server.main,
+    settings: "--listen 127.0.0.1:8090 --movies movies {options}".words().list(),
+    files: [("movies/static", movie)],
+    other_programs: _ => viewer.main(),
+    () => {
+      near = net.listen_udp("127.0.0.1", 8091)
+      :ok(far) = Udp.connect("127.0.0.1", 8090) else panic("no socket")
+      process = main_host().start_command("--server 127.0.0.1:8091 static", program: "watch")
+      (request, cabin) = receive(near, 5s) else panic("the viewer didn't call")
+      _ = Udp.write(far, request)
+
+      relay = Relay { wiring, near, far, cabin }
+      shown_in_time =
+        tasks.cancel_when(() => relay.carry_channels(process), () => relay.carry_requests())
+      viewings.push(Viewing {
+        exit_code: process.exit_code(),
+        shown: process.stdout_bytes(),
+        report: process.stderr(),
+        shown_in_time,
+      })
+    },
+  )
+
+  viewings.remove(0)
+}
+
+fn noise(size: Size) -> List<u8> {
+  var rng = random.new(u64(size))
+  List.filled_by(size, _ => u8(rng.below(256)))
+}
+
+// It has ten segments of 358 pieces.
+fn feature() -> List<u8> { noise(5_000_000) }
+
+fn without(movie: [u8], segment: Size) -> List<u8> {
+  movie[..segment * 500_000] + movie[(segment + 1) * 500_000..]
+}
+
+fn Viewing.expect_repairs(self, count: Int) {
+  expect @report.lines().filter(line => line.contains("repaired"))
+    == if count == 0 { [] } else { ["segments repaired: {count}"] }
+}
+
+// Each segment was written before it had to play.
+fn Viewing.expect_whole(self, movie: [u8], repaired: Int, segment_size: Size = 500_000) {
+  expect @exit_code == 0 and @shown == movie
+  for segment, size in @shown_in_time {
+    expect size >= min((segment + 1) * segment_size, movie.size)
+  }
+
+  @expect_repairs(repaired)
+}
+
+fn Viewing.expect_to_lack(self, movie: [u8], segment: Size, repaired: Int) {
+  expect @exit_code == 1 and @shown == without(movie, segment)
+  expect @report.contains("segment {segment} was lost")
+  @expect_repairs(repaired)
+}
+
+test "if no piece is lost, nothing is repaired, whether the spares come, are dropped or are wrong" {
+  wiring = each(Wiring {}, Wiring { drops_spares: true }, Wiring { spoils: 2 })
+  watch_through(wiring, feature()).expect_whole(feature(), repaired: 0)
+}
+
+test "two lost pieces are repaired, and so is a run of 16" {
+  wiring = Wiring { lost: [(0, 0), (0, 357)] + run_of(3, 100, 16) }
+  watch_through(wiring, feature()).expect_whole(feature(), repaired: 2)
+}
+
+test "a segment that's beyond repair is left out, and the next is still repaired" {
+  wiring = Wiring { lost: run_of(5, 0, 100) + [(6, 77)] }
+  watch_through(wiring, feature()).expect_to_lack(feature(), segment: 5, repaired: 1)
+}
+
+test "a last segment of one byte is rebuilt from either of its spares" {
+  wiring = Wiring { lost: [(1, 0), (1, each(1, 2))] }
+  watch_through(wiring, noise(500_001)).expect_whole(noise(500_001), repaired: 1)
+}
+
+test "segments are repaired from datagrams that come backward, and twice" {
+  wiring = Wiring { lost: List.filled_by(10, segment => (segment, 0)), reverses: true }
+  watch_through(wiring, feature()).expect_whole(feature(), repaired: 10)
+}
+
+test "a segment that's rebuilt from wrong spares isn't shown" {
+  wiring = Wiring { lost: [(2, 5)], spoils: 2 }
+  watch_through(wiring, feature()).expect_to_lack(feature(), segment: 2, repaired: 0)
+}
+
+test "without repair, one lost piece loses its segment" {
+  viewing = watch_through(Wiring { lost: [(4, 9)] }, feature(), each("--repair 0", ""))
+  viewing.expect_to_lack(feature(), segment: 4, repaired: 0)
+}
+
+test "a movie none of whose pieces come is shown in time, from its spares" {
+  wiring = Wiring {
+    lost: List.filled_by(4, segment => segment).flat_map(segment => run_of(segment, 0, 3)),
+  }
+
+  slot = each("10ms", "200ms", "1s", "7s")
+  viewing = watch_through(wiring, noise(16_000), "--repair 3 --segment-bytes 4000 --slot {slot}")
+  viewing.expect_whole(noise(16_000), repaired: 4, segment_size: 4000)
+}
+
+test "a viewer that loses the server still says what it repaired" {
+  wiring = Wiring { lost: [(0, 0)], lasts: 6s }
+  viewing = watch_through(wiring, noise(40_000), "--repair 2 --segment-bytes 2000")
+  expect viewing.exit_code == 1 and viewing.report.contains("the server has gone")
+  viewing.expect_repairs(1)
+}
+
+type Loss = two(u8, u8) | run(u8)
+type Losses = List<Loss> where 1 <= it.size <= 6
+type SegmentSize = Int where 1 <= it <= 30_000
+type Strength = Int where 1 <= it <= 64
+
+test "whatever is lost within the limits, each segment is shown before it has to play" (
+  losses: Losses,
+  segment_size: SegmentSize,
+  short_by: u16,
+  strength: Strength,
+) {
+  movie = noise(losses.size * segment_size - short_by % segment_size)
+  var lost = List<(Int, Int)>()
+  for segment, loss in losses {
+    pieces = min(segment_size, movie.size - segment * segment_size).ceil_div(1400)
+
+    // Each begins at a piece, so that the segment needs repair.
+    lost.append(match loss {
+      :two(first, second) => [(segment, first % pieces), (segment, second % (pieces + 2))]
+      :run(first) => run_of(segment, first % pieces, min(strength, pieces))
+    })
+  }
+
+  options = "--repair {strength} --segment-bytes {segment_size}"
+  watch_through(Wiring { lost }, movie, options).expect_whole(movie, losses.size, segment_size)
+}
