@@ -98,3 +98,42 @@ test "with too few spares, or ones that don't fit, nothing is rebuilt and none i
   expect rebuild(2801, Map.of_pairs([(u32(0), sent.datagrams[0])]), edit spares) is none
   expect spares.size == 2
 }
+
+test "the largest segment survives any two losses, or the longest run" {
+  sent = send(16 << 20, 64)
+  sent.expect_to_survive_run(sent.pieces - 40, 64)
+  sent.expect_to_survive([0, 63])
+}
+
+// The chance that a default segment has a group that loses more datagrams than it has spares.
+fn chance_of_loss(strength: Strength, rate: F64) -> F64 {
+  size = 500_000
+  spares = spare_count(size, strength) / group_count(size)
+  datagrams = piece_count(size).ceil_div(group_count(size)) + spares
+  var exactly = (1.0 - rate).powi(datagrams), at_most = 0.0
+  for lost in 0..=spares {
+    at_most += exactly
+    exactly *= F64(datagrams - lost) / F64(lost + 1) * rate / (1.0 - rate)
+  }
+
+  1.0 - at_most.powi(group_count(size))
+}
+
+test "with 16, losing one datagram in 100 loses fewer than one segment in 500" {
+  expect chance_of_loss(16, 0.01) < 1.0 / 500.0
+
+  // That's by the layout. This tries it.
+  sent = send(500_000, 16)
+  var rng = random.new(1)
+  for _ in 0..500 {
+    places = List.filled_by(sent.datagrams.size, place => place)
+    sent.expect_to_survive(places.filter(_ => rng.below(100) == 0))
+  }
+}
+
+test "README.md's table has the odds" {
+  expect (1.0 / chance_of_loss(8, 0.01)).round() == 13.0
+  expect (1.0 / chance_of_loss(8, 0.001)).round() == 358_208.0
+  expect (1.0 / chance_of_loss(16, 0.01)).round() == 3889.0
+  expect (1.0 / chance_of_loss(32, 0.03)).round() == 5257.0
+}

@@ -13,8 +13,12 @@ import /src/watch/line
 
 fn main() {
   every_cabin_asks_during_a_movie()
-  the_most_channels_and_movies()
-  the_largest_segment()
+  for repair in [0, 64] {
+    the_most_channels_and_movies(repair)
+    the_largest_segment(repair)
+  }
+
+  every_default_channel_with_spares()
 }
 
 fn every_cabin_asks_during_a_movie() {
@@ -38,22 +42,31 @@ fn ask_from_every_cabin() {
   })
 }
 
-fn the_most_channels_and_movies() {
+fn the_most_channels_and_movies(repair: Int) {
   io.make_folders("many")
   movie = film(30)
   for number in 0..1024 { io.save("many/{number.zero_pad(4)}", movie, durable: false) }
-  with_server("--movies many --channels 1024 --slot 250ms --segment-bytes 10", () => {
-    check_watching("1023", movie)
-  })
+  with_server(
+    "--movies many --channels 1024 --slot 250ms --segment-bytes 10 --repair {repair}",
+    () => { check_watching("1023", movie) },
+  )
 }
 
-fn the_largest_segment() {
+fn the_largest_segment(repair: Int) {
   io.make_folders("large")
   movie = film(16 << 20)
   io.save("large/still", movie, durable: false)
-  with_server("--movies large --slot 3s --segment-bytes {movie.size}", () => {
+  with_server("--movies large --slot 3s --segment-bytes {movie.size} --repair {repair}", () => {
     check_watching("still", movie)
   })
+}
+
+// Eight movies of eight segments keep four channels busy each.
+fn every_default_channel_with_spares() {
+  io.make_folders("full")
+  movie = film(4_000_000)
+  for number in 0..8 { io.save("full/{number}", movie, durable: false) }
+  with_server("--movies full --repair 16", () => check_watching("7", movie))
 }
 
 fn film(size: Size) -> List<u8> {
