@@ -45,10 +45,16 @@ fn group_at(size: Size, place: Size) -> Size { place % group_count(size) }
 
 // Returns the segment's spares, in the order that they're sent.
 pub fn spares_for(segment: [u8], strength: Strength) -> List<List<u8>> {
+  claim result.size == spare_count(segment.size, strength)
+  claim every spare in result { spare.size == spare_size(segment.size) }
+  claim result.sum(spare => spare.size) == spare_bytes(segment.size, strength)
+
   List.filled_by(spare_count(segment.size, strength), number => make_spare(segment, number))
 }
 
 fn make_spare(segment: [u8], number: Size) -> List<u8> {
+  claim result.size == spare_size(segment.size)
+
   (pieces, groups) = (piece_count(segment.size), group_count(segment.size))
   var spare = List.filled(spare_size(segment.size), u8(0))
   for piece in group_at(segment.size, pieces + number)..pieces by groups {

@@ -37,7 +37,7 @@ pub fn Cut.most_room(self, strength: Strength) -> Size {
   max(room(@segment_size, strength), room(@last_size(), strength))
 }
 
-pub fn Cut.total_room(self, strength: Strength) -> Size {
+pub fn Cut.total_room(self, strength: Strength) -> Int {
   (@segment_count - 1) * room(@segment_size, strength) + room(@last_size(), strength)
 }
 

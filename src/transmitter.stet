@@ -47,6 +47,12 @@ fn read_slot(movies: [Movie], lineup: Lineup, strength: Strength) -> List<Cue> {
     movies.get(cue.airing.movie) is some(movie) and movie.has(cue.airing.segment, cue.segment)
   }
 
+  // Its spares are as large as a plan's buffer allows for, and without repair it has none.
+  claim every cue in result {
+    cue.spares.sum(spare => spare.size) == repair.spare_bytes(cue.segment.bytes.size, strength)
+      and cue.spares.is_empty() == (strength == 0)
+  }
+
   // Nothing is left out, unless a read fails or the server is stopping.
   claim if Movie.read_segment never failed and not (let_others_run returned false) {
     result.size == lineup.airings.count(entry => entry is not none)
