@@ -11,6 +11,8 @@
 //
 // A spare is the sum of its group's pieces, each times a weight for that row and column. The
 // weights form a Cauchy matrix, so any n of a group's spares make up for any n of its pieces.
+part proofs/repair
+
 import ./field
 import ./wire { max_piece_size }
 
@@ -42,6 +44,31 @@ pub fn spare_bytes(size: Size, strength: Strength) -> Size {
 
 // Pieces and spares are counted together, in the order that they're sent.
 fn group_at(size: Size, place: Size) -> Size { place % group_count(size) }
+
+// How many of the `count` datagrams from `first` on are in the group.
+spec fn in_group(size: Size, group: Int, first: Int, count: Int) -> Int {
+  range_list(first, first + count).count(place => place % group_count(size) == group)
+}
+
+// Neither two losses nor a run takes more datagrams from a group than it has spares.
+pub proof fn spares_are_enough(size: Size, strength: Strength, group: Size, first: u32) {
+  require strength > 0 and group < group_count(size)
+
+  spec pieces = size.ceil_div(1400)
+  spec spares = in_group(size, group, pieces, spare_count(size, strength))
+  claim spares >= 2 and spares >= in_group(size, group, first, min(strength, pieces))
+
+  // Those are the groups that the code uses, and every row and column has a weight.
+  claim group_at(size, first) == first % group_count(size)
+  claim spares <= max_rows and pieces <= max_columns * group_count(size)
+
+  spec groups = group_count(size)
+  spec rows = max(min(strength, pieces).ceil_div(groups), 2)
+  count_dealt(size, group, pieces, rows * groups)
+  count_dealt(size, group, first, min(strength, pieces))
+  deal_rows(pieces, rows * groups, rows, group, groups)
+  deal_rows(first, min(strength, pieces), rows, group, groups)
+}
 
 // Returns the segment's spares, in the order that they're sent.
 pub fn spares_for(segment: [u8], strength: Strength) -> List<List<u8>> {

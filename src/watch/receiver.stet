@@ -51,6 +51,10 @@ pub fn Receiver.accept(edit self, piece: Piece, now: MonotonicTime) {
 }
 
 pub fn Receiver.accept_spare(edit self, spare: Spare) {
+  // Whatever it holds, it touches neither the pieces nor the count of slots.
+  claim identical(self, Receiver { ..old self, spares: @spares })
+  claim if spare.run != @ticket.run { identical(self, old self) }
+
   if spare.run != @ticket.run or @has_arrived(spare.segment) { return }
   if not @is_awaited(spare.slot, spare.channel, spare.movie, spare.segment) { return }
   @spares.get_or_insert(spare.segment, spares.new()).add(spare)
@@ -77,6 +81,23 @@ fn Receiver.slots_since_start(self, slot: u64) -> i128 { i128(slot) - i128(@tick
 // Returns the next segment once it's whole, or can be rebuilt. It's lost if it's damaged, or if the
 // slot in which it should have played has gone by. Until then, this returns none.
 pub fn Receiver.next_outcome(edit self, now: MonotonicTime) -> Outcome? {
+  // Segments come out once each, in order.
+  spec next = old @next_segment
+  claim @next_segment == if result is none { next } else { next + 1 }
+
+  // What's shown has the size and the checksum that its pieces name.
+  claim if result is some(:whole(bytes) | :rebuilt(bytes))
+      and (old @assemblies).get(next) is some(assembly) {
+    bytes.size == assembly.label.size and crc.crc32(0, bytes) == assembly.label.checksum
+  }
+
+  // Spares have no part in a segment whose pieces are all there, and can't cut short the wait for
+  // them by failing.
+  claim if (old self).has_arrived(next) { result is not some(:rebuilt(_)) }
+  claim if result is some(:lost(_)) {
+    (old self).has_arrived(next) or (old self).is_overdue(next, now)
+  }
+
   if @is_done() { return none }
   segment = @next_segment
   outcome: Outcome = if @has_arrived(segment) {
