@@ -1,7 +1,7 @@
 # Notes
 
 ## Open questions
-- **Does rule 6 have to hold against a forger?** The ticket says "whatever the spares hold", and also that a rebuilt segment is checked like any other, which is by its CRC-32. A spare that's wrong by accident passes that about once in four billion times. But someone on the wire can get a wrong segment shown, as they can with a piece: by working out a spare to fit the CRC-32, or, if none of the segment's pieces comes, by giving a spare a CRC-32 to fit. Stopping that takes a key for the cabins, and signed segments.
+- **Do rules 6 and 9 have to hold against a forger?** The ticket says "whatever the spares hold", and also that a rebuilt segment is checked like any other, which is by its CRC-32. A spare that's wrong by accident passes that about once in four billion times. But someone on the wire can get a wrong segment shown, as they can with a piece: by working out a spare to fit the CRC-32, or, if none of the segment's pieces comes, by giving a spare a CRC-32 to fit. Stopping that takes a key for the cabins, and signed segments.
 - **Is the 12% meant for a short segment too?** It's taken to be for segments of the default size. A movie's short last one can cost more, as it must: 16 pieces can't survive a run of 16 with fewer than 16 spares.
 
 ## Rules that must always hold
@@ -36,7 +36,7 @@
 - `--repair` is from 0 to 64, and 0 sends no spares. Above 0, every segment's spares follow its pieces, on its channel, in its slot and to the same subscribers. Together they're spread over the first nine tenths of the slot. A silent channel has none.
 - With `--repair 16` and the default segment size, spares add at most 12% to a channel's bytes, and losing one datagram in 100 at random loses fewer than one segment in 500. The server keeps up with that on 32 channels.
 - A plan's buffer has room for each segment's spares for as long as it has room for the segment.
-- `watch` ignores spares that its plan doesn't call for, or that are from another run. It shows a rebuilt segment once, in its place, and at the end says `segments repaired: COUNT` if there were any. Repairs alone leave its exit code 0.
-- If none of a segment's pieces has come, `watch` waits for them until 50 ms before the segment has to play, and only then goes by the spares alone. It waits as long before another try, once a rebuilt segment has failed its check.
+- `watch` ignores spares that its plan doesn't call for, or that are from another run. It shows a rebuilt segment once, in its place, and at the end says `segments repaired: COUNT` if there were any. Repairs alone leave its exit code 0. It rebuilds as soon as it can, so a segment counts as repaired if its spares overtook a piece.
+- If none of a segment's pieces has come, `watch` waits for them until 50 ms before its ticket has the segment play, and only then goes by the spares alone. It waits as long before another try, once a rebuilt segment has failed its check.
 - A lost piece isn't sent again on request. If its segment is beyond repair, `watch` leaves it out, says so, and exits with 1 at the end. If every channel is silent, it waits 30 seconds longer first.
 - `watch` doesn't unsubscribe when it's interrupted, so it holds one of the four places until its subscription lapses.

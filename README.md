@@ -24,8 +24,23 @@ Each file in the folder is a movie, and its name is its title. This one lasts te
 | `--slot` | 1s | How long a segment plays, from 10ms to 1m |
 | `--segment-bytes` | 500000 | A segment's size, up to 16 MiB. The defaults make 4 Mbit/s |
 | `--max-wait` | 10m | The longest that any cabin waits, up to 24h |
+| `--repair` | 0 | How many datagrams in a row a cabin can lose, up to 64. 0 sends no spares |
 
 If the machine has several addresses, give `--listen` the one that the box calls (NOTES.md says why). PROTOCOL.md has all that you need to write a box or a cabin.
+
+## Repairing lost pieces
+Without repair, one lost datagram costs a cabin a whole segment. With `--repair N`, each segment is followed by spare pieces, from which a cabin rebuilds it without asking. That makes up for any two lost datagrams of a segment, or any run of up to N, and often for more. `watch` repairs by itself, and a box or cabin that drops spares works as before.
+
+**Begin with `--repair 16`.** These figures are for the default segment size, and for losses at random:
+
+| `--repair` | Added to a channel's bytes, and to a cabin's buffer | Segments lost, if 1 datagram in 1,000 is | If 1 in 100 is | If 3 in 100 are | The server's share of a core, on 32 channels |
+|-|-|-|-|-|-|
+| 0 | | 3 in 10 | nearly all | nearly all | 6% |
+| 8 | 2.2% | 1 in 360,000 | 1 in 13 | most | 6% |
+| 16 | 4.5% | next to none | 1 in 3,900 | 1 in 5 | 7% |
+| 32 | 9.0% | next to none | next to none | 1 in 5,300 | 8% |
+
+The last column was measured on one machine, with one subscriber. Small segments cost more, since each has at least two spares, and one for every piece up to N. A segment of up to 1,400 bytes is tripled.
 
 ## How it works
 A movie's first two channels repeat all of it, and each further one repeats a shorter opening part. Each channel halves the wait. These are the figures for a two-hour movie:
@@ -36,7 +51,7 @@ A movie's first two channels repeat all of it, and each further one repeats a sh
 
 A cabin listens to several channels at once, and may have to buffer about half of the movie. Every movie gets the channels that `--max-wait` calls for, and the rest go where they save the most waiting. A channel that's taken from a movie changes hands only when the last plan that names it is done with it.
 
-Begin reading at src/timetable.stet, which has a picture. src/carousel.stet issues plans and moves channels, src/station.stet ties its slots to the clock, src/desk.stet answers requests, and src/transmitter.stet sends the segments.
+Begin reading at src/timetable.stet, which has a picture. src/carousel.stet issues plans and moves channels, src/station.stet ties its slots to the clock, src/desk.stet answers requests, src/transmitter.stet sends the segments, and share/repair.stet makes spares and rebuilds from them.
 
 ## What's proved
 These hold for every movie length, joining time and history. They're claimed of the functions that the server calls, most of them in src/station.stet.
@@ -52,20 +67,26 @@ These hold for every movie length, joining time and history. They're claimed of 
 - A delay of up to 100 ms doesn't put the timetable off, and a round of pieces that's so late is still sent before its segments play. No slot is brought forward, or put off without that being counted for the log.
 
 **The buffer**
-- In no slot do the segments that a cabin holds add up to more bytes than it was told, even if its ticket took 100 ms longer than the pieces to reach it. That no piece is sent before its slot is only tested.
+- In no slot do the segments that a cabin holds, with all their spares, add up to more bytes than it was told, even if its ticket took 100 ms longer than the pieces to reach it. That no piece is sent before its slot is only tested.
+
+**Repair**
+- A segment's datagrams are dealt to groups. For every segment size and every `--repair` above 0, neither two losses nor a run within the limit takes more from a group than it has spares. That a group's spares then give back its pieces is only tested.
+- Each segment that's made ready to send has just as many bytes of spares as the buffer allows for, and has none with `--repair 0`.
+- The viewer's receiver gives out each segment once, in order. A spare changes neither the pieces that it holds nor its count of slots, and one from another run changes nothing. A segment whose pieces are all there isn't rebuilt, and one that lacks some isn't given up until it's overdue.
 
 **Subscriptions**
 - A subscription is only begun for a sender that asked for it from the box's address, with a token that was accepted. The transmitter only sends to live subscribers.
 - A renewal of a live subscription is never refused for lack of room, and no other sender's request changes it.
 
 ## What's only tested, or checked at run time
-- The proofs stop at the ticket and at the segments that are ready to send. Cutting those into pieces, sending each lineup in its own slot, sleeping until each round is due and writing the log are tested. src/playback.tests follows plans by the clock against the real server on a simulated network, with slots from 10 ms to 7 s, hold-ups, and channels that move back and forth under hundreds of plans.
+- The proofs stop at the ticket and at the segments that are ready to send. Cutting those into pieces, sending each lineup and its spares in its own slot, sleeping until each round is due and writing the log are tested. src/playback.tests follows plans by the clock against the real server on a simulated network, with slots from 10 ms to 7 s, hold-ups, and channels that move back and forth under hundreds of plans.
 - No proof says that the server keeps up, since it may always put the timetable off. The compiler checks that it makes no blocking call on a file while it serves. That a slow disk or other work on its core stalls no movie is tested, in simulation.
 - The bytes of each datagram are tested against PROTOCOL.md. That a token can't be used from another address is tested, and so is when a token or a lease runs out.
 - That the box's requests get through a flood, and in order, is tested in simulation. slow/flood.stet tries its renewals in a real one. It isn't certain: a flood that's faster than the server can even read still loses some, so the box has to keep trying.
 - That the division gives the least total wait is tested against trying every division of three movies. That each movie gets its share in the end is tested too.
-- A segment is checked against its CRC-32 each time that it's read from disk, and it's proved that none is made ready without passing. The viewer checks it again. That catches damage, and not tampering. The rest of the viewer is only tested.
-- test/run.stet runs the built programs with the most channels, movies and cabins, and the largest segment.
+- A segment is checked against its CRC-32 each time that it's read from disk, and it's proved that none is made ready without passing. The viewer checks it again, rebuilt or not, and it's proved that what it gives out has the size and CRC-32 that the segment's pieces name. If no piece came, it goes by the spares' own, which is only tested. That catches damage, and not tampering. The rest of the viewer is only tested.
+- The spares' bytes are tested against PROTOCOL.md. Rebuilding is tested on every pair of losses and every run for a few small sizes, and on samples up to the largest. src/watch/wiring.tests puts lost, reordered, repeated and wrong datagrams between the real server and viewer, and checks that each segment is written before it has to play. The odds in the table are worked out from the groups.
+- test/run.stet runs the built programs with the most channels, movies and cabins, and the largest segment. It also has spares on the most channels, the largest segment and 32 channels of the default size. That the last of these logs no delay was seen by hand.
 
 slow/flood.stet takes over two minutes, so the gate doesn't run it. Build the server and the viewer as above, and then:
 
