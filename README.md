@@ -29,7 +29,7 @@ Each file in the folder is a movie, and its name is its title. This one lasts te
 If the machine has several addresses, give `--listen` the one that the box calls (NOTES.md says why). PROTOCOL.md has all that you need to write a box or a cabin.
 
 ## Repairing lost pieces
-Without repair, one lost datagram costs a cabin a whole segment. With `--repair N`, each segment is followed by spare pieces, from which a cabin rebuilds it without asking. That makes up for any two lost datagrams of a segment, or any run of up to N, and often for more. `watch` repairs by itself, and a box or cabin that drops spares works as before.
+Without repair, one lost datagram costs a cabin a whole segment. With `--repair N`, each segment is followed by spare pieces, from which a cabin rebuilds it without asking. That makes up for any two lost datagrams of a segment, or any run of up to N (or of as many as it has pieces, if that is fewer), and often for more. `watch` repairs by itself, and a box or cabin that drops spares works as before.
 
 **Begin with `--repair 16`.** These figures are for the default segment size, and for losses at random:
 
