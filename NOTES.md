@@ -1,12 +1,11 @@
 # Notes
 
 ## Open questions
-- **Do rules 6 and 9 have to hold against a forger?** The ticket says "whatever the spares hold", and also that a rebuilt segment is checked like any other, which is by its CRC-32. A spare that's wrong by accident passes that about once in four billion times. But someone on the wire can get a wrong segment shown, as they can with a piece: by working out a spare to fit the CRC-32, or, if none of the segment's pieces comes, by giving a spare a CRC-32 to fit. Stopping that takes a key for the cabins, and signed segments.
-- **Is the 12% meant for a short segment too?** It's taken to be for segments of the default size. A movie's short last one can cost more, as it must: 16 pieces can't survive a run of 16 with fewer than 16 spares.
+- **May a withdrawn movie play on for the cabins that already have a plan?** The ticket gives its channels to the other movies, but rule 2 and SPEC.md say that no plan is ever broken, so they win. Each channel that such a plan names goes on carrying the movie until the plan is done with it, which can take the movie's length plus its wait. If a license forbids that, withdraw the movie that much earlier. Cutting those cabins off would take an exception to rule 2.
 
 ## Rules that must always hold
 1. If no packet is lost, my plan brings me every segment before it has to play, whenever I join.
-2. My plan keeps working, however the channels are reassigned after I got it.
+2. My plan keeps working, however the channels are reassigned after I got it, and even if its movie is withdrawn.
 3. No channel carries two segments in one slot.
 4. I never wait longer than the ship's limit, however unpopular my movie is.
 5. The buffer that my plan names is enough, spares included.
@@ -14,14 +13,21 @@
 7. Nobody is sent a stream that they didn't ask for.
 8. With `--repair N` above 0, I have exactly my segment before it has to play if, of its pieces and spares in the order sent, I lose any two, or one run of up to N. If it has fewer than N pieces, the run may be as long as it has pieces. They may arrive in any order, and twice.
 9. A wrong spare never spoils a segment whose own pieces all arrive in time.
+10. Once the box is told that a movie is withdrawn, no cabin is given a new plan for it.
+11. Only the box can withdraw a movie.
 
 ## Other rules
 - SPEC.md's "short wait" is `--max-wait`.
+- Rules 6 and 9 are about accidents, and not forgers. The check is a segment's CRC-32, which a forger can make a piece or a spare fit.
 - A plan doesn't outlive a restart. Every plan, piece and spare names its run of the server, so a cabin can tell, and ask again.
 - Only the address in `--box` may subscribe. Anyone who can reach the server may ask for a plan. Cabins are the ship's own equipment, so their numbers are trusted.
 - A movie's popularity is the number of cabins whose latest request in the last hour was for it, plus one. The channels are divided afresh each minute, and a tie goes to the title that sorts first.
 - A movie gets at most 10 channels, and fewer if it's too short to use them. Channels that no movie can use are silent.
 - A cabin waits at least two slots.
+- Any sender at the box's address may withdraw a movie, subscribed or not. Any other is refused as not the box, whatever the title. A title that the server never had is refused as unknown. Withdrawing a movie again succeeds and changes nothing, so the log names it once.
+- A withdrawn movie is refused like an unknown title, and such a request doesn't count as the cabin's latest. The listing leaves it out, and numbers the rest from 0. Plans, pieces and spares keep the numbers that the movies had at the start.
+- A withdrawal divides the channels afresh at once, and doesn't move the next minute's division. A channel that no plan needs stops carrying the movie within two slots.
+- Every movie may be withdrawn, and the server keeps running. No file is touched, and a restart brings them all back.
 - The server reads every movie through before it listens. It leaves out hidden files and subfolders, and doesn't see a movie that's added later. A link to nothing is left out too, but one that leads out of the folder stops it from starting.
 - It won't start with no movies, an empty one, too few channels for `--max-wait`, or a `--max-wait` that even 10 channels can't meet. It says which, and exits with 1.
 - `--channels` times `--segment-bytes` may be at most 1 GiB, since two slots are kept in memory. A bad option exits with 2.
@@ -30,13 +36,15 @@
 - A delay of up to 100 ms makes no piece late, whatever the slot's length. PROTOCOL.md's grace sees to that, and counts toward `--max-wait`.
 - If the server falls more than 100 ms behind, for the disk or for any other reason, it puts the whole timetable off by that delay, and logs it. No segment is skipped, but every playing movie, and every wait that was already told, is held up by as much. Cabins aren't told, so a player waits for a late segment. Rules 1, 4 and 8 go by the timetable as it then stands.
 - A subscription lasts 30 seconds unless it's renewed. Time by which the timetable is put off doesn't count.
-- Requests that come faster than the server can answer are dropped. While a renewal is due or nobody is subscribed, it drops more of the cabins', so as to hear the box.
+- Requests that come faster than the server can answer are dropped. While a renewal is due or nobody is subscribed, it drops more of the cabins', so as to hear the box. A withdrawal waits in line with the cabins' requests.
 - Floods are for the ship's firewall. One loses some of the box's renewals, and stalls the movies if the channels need over about a quarter of a core.
 - The server may listen on `0.0.0.0` or `::`. If the box then calls one of several addresses, datagrams from over 16,384 other senders can change the address that the pieces come from. A box with a connected socket loses them until its next renewal. Listening on the exact address avoids that.
 - `--repair` is from 0 to 64, and 0 sends no spares. Above 0, every segment's spares follow its pieces, on its channel, in its slot and to the same subscribers. Together they're spread over the first nine tenths of the slot. A silent channel has none.
-- With `--repair 16` and the default segment size, spares add at most 12% to a channel's bytes, and losing one datagram in 100 at random loses fewer than one segment in 500. The server keeps up with that on 32 channels.
+- With `--repair 16` and full segments of the default size, spares add at most 12% to a channel's bytes, and losing one datagram in 100 at random loses fewer than one segment in 500. The server keeps up with that on 32 channels. A shorter segment, such as a movie's last, can cost more.
 - A plan's buffer has room for each segment's spares for as long as it has room for the segment.
 - `watch` ignores spares that its plan doesn't call for, or that are from another run. It shows a rebuilt segment once, in its place, and at the end says `segments repaired: COUNT` if there were any. Repairs alone leave its exit code 0. It rebuilds as soon as it can, so a segment counts as repaired if its spares overtook a piece.
 - If none of a segment's pieces has come, `watch` waits for them until 50 ms before its ticket has the segment play, and only then goes by the spares alone. It waits as long before another try, once a rebuilt segment has failed its check.
 - A lost piece isn't sent again on request. If its segment is beyond repair, `watch` leaves it out, says so, and exits with 1 at the end. If every channel is silent, it waits 30 seconds longer first.
+- `watch --withdraw TITLE` prints nothing and exits with 0. If it's refused or gets no answer, it says why and exits with 1. Without a title, or with a second one to watch, it exits with 2.
+- With no movies left, `watch` lists nothing and exits with 0. If one is withdrawn while it's listing them, it starts over, so that none of the others is missed.
 - `watch` doesn't unsubscribe when it's interrupted, so it holds one of the four places until its subscription lapses.
