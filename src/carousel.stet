@@ -15,7 +15,8 @@ data Channel { duty: Duty? = none, booked_until: Int = 0 }
 
 // - `slot`: the first slot that hasn't been lined up yet.
 // - `max_gap`: the most slots that may pass between two starts of a movie.
-// - `layers`: for each movie, the channels that new plans use, from layer 0 up.
+// - `layers`: for each movie, the channels that new plans use, from layer 0 up. A movie that has
+//   been withdrawn has none.
 // - `issued`: every plan so far.
 pub type Carousel {
   pub readonly slot: Size,
@@ -26,7 +27,9 @@ pub type Carousel {
   pub readonly issued: ProofOnly<List<Plan>>,
 }
   claim @layers.size == @timetables.size
-  claim every movie, numbers in @layers { @timetables[movie].is_enough(numbers.size, @max_gap) }
+  claim every movie, numbers in @layers {
+    if @offers(movie) { @timetables[movie].is_enough(numbers.size, @max_gap) }
+  }
   claim every channel in @channels { has_real_duty(channel, @timetables) }
   claim every movie, numbers in @layers { carry_layers(@channels, numbers, movie) }
   claim every plan in @issued {
@@ -40,6 +43,11 @@ pub type Carousel {
   claim every method { @timetables == old @timetables and @max_gap == old @max_gap }
   claim every method { @channel_count() == old @channel_count() }
   claim every method except [next_lineup] { @slot == old @slot }
+
+  // No movie is left without channels unless it's withdrawn, and none comes back.
+  claim every method except [withdraw] {
+    every movie in 0..@timetables.size { @offers(movie) == (old self).offers(movie) }
+  }
 
 spec fn has_real_duty(channel: Channel, timetables: [Timetable]) -> Bool {
   if channel.duty is some(duty) {
@@ -85,6 +93,7 @@ pub fn new(
   require every movie, share in shares { timetables[movie].is_enough(share, max_gap) }
   claim result.max_gap == max_gap and result.channel_count() == channel_count
   claim result.timetables == timetables and result.slot == 0
+  claim every movie in 0..timetables.size { result.offers(movie) }
 
   var channels = List<Channel>(), layers = List<List<Size>>()
   for movie, share in shares {
@@ -98,9 +107,23 @@ pub fn new(
 
 pub spec fn Carousel.channel_count(self) -> Int { @channels.size }
 
+// Returns false once the movie has been withdrawn.
+pub fn Carousel.offers(self, movie: Size) -> Bool { not @layers[movie].is_empty() }
+
+// No new plan can be issued for the movie. Its channels are free once their bookings have run out.
+pub fn Carousel.withdraw(edit self, movie: Size) {
+  require movie < @timetables.size
+  claim every other in 0..@timetables.size {
+    @offers(other) == (other != movie and (old self).offers(other))
+  }
+
+  @layers[movie].clear()
+}
+
 // The plan doesn't start in the next `skipped_slots` slots.
 pub fn Carousel.issue(edit self, movie: Size, skipped_slots: Size = 0) -> Plan {
   require movie < @timetables.size
+  proved require @offers(movie)
   claim result.movie == movie and @issued == old @issued + [result]
 
   // The plan starts soon, and has each segment arrive before it must play.
@@ -191,15 +214,22 @@ spec fn delivers(lineup: Lineup, plan: Plan, leg: Leg) -> Bool {
 }
 
 fn Carousel.airing_on(self, channel: Channel) -> Airing? {
+  if @is_spare(channel) { return none }
   Duty { movie, layer } = try channel.duty
   Airing { movie, segment: try @timetables[movie].segment_at(layer, @slot) }
+}
+
+// Each movie on offer has enough channels to start often enough, and the others have none.
+pub spec fn Carousel.accepts(self, shares: [Size]) -> Bool {
+  shares.size == @timetables.size and every movie, share in shares {
+    if @offers(movie) { @timetables[movie].is_enough(share, @max_gap) } else { share == 0 }
+  }
 }
 
 // Moves toward giving each movie its share of the channels. A movie loses a channel at once, but
 // another can't have it until its bookings have run out, so call this again in each slot.
 pub fn Carousel.reassign(edit self, shares: [Size]) {
-  proved require shares.size == @timetables.size
-  proved require every movie, share in shares { @timetables[movie].is_enough(share, @max_gap) }
+  proved require @accepts(shares)
 
   for movie, share in shares { @layers[movie].truncate(share) }
   for movie, share in shares {
@@ -209,7 +239,7 @@ pub fn Carousel.reassign(edit self, shares: [Size]) {
 
 // Returns false if there's no channel to spare yet.
 fn Carousel.add_layer(edit self, movie: Size) -> Bool {
-  require movie < @layers.size and @layers[movie].size < @timetables[movie].max_depth()
+  require movie < @layers.size and 1 <= @layers[movie].size < @timetables[movie].max_depth()
 
   // A channel that still has this duty can be taken back even while it's booked.
   duty = Duty { movie, layer: @layers[movie].size }

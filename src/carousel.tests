@@ -91,6 +91,27 @@ test "a movie can take back a channel that's still booked" {
   expect carousel.layers == [[0, 1], [2]]
 }
 
+test "a withdrawn movie's channel goes to another, or falls silent, once no plan needs it" {
+  var carousel = new([timetable.new(8), timetable.new(8)], [3, 1], 4, max_gap: 8)
+  _ = carousel.next_lineup()
+
+  // This cabin listens to channel 2 in slots 2 and 3, and to channel 0 in slots 2 to 7.
+  var viewer = carousel.admit(0), movies = List<Text>()
+  carousel.withdraw(0)
+  expect not carousel.offers(0) and carousel.offers(1)
+  for _ in 1..=11 {
+    carousel.reassign([0, 2])
+    lineup = carousel.next_lineup()
+    viewer.live_through(lineup)
+    movies.push(
+      lineup.airings.map(airing => if airing is some(on) { "{on.movie}" } else { "-" }).join("")
+    )
+  }
+
+  expect viewer.has_finished()
+  expect movies.join(" ") == "0101 0101 0101 01-1 01-1 01-1 01-1 -1-1 -1-1 -1-1 -1-1"
+}
+
 type Movie = Int where 0 <= it < 3
 type Step = join(Movie) | favor(Movie) | pass(u8)
 
@@ -118,4 +139,50 @@ test "plans outlast any reassignment, and each movie gets its share in the end" 
 
   expect carousel.depths() == shares
   expect viewers.all(viewer => viewer.has_finished())
+}
+
+type Event = step(Step) | withdraw(Movie)
+
+fn Viewer.still_needs(self, channel: Size, slot: Size) -> Bool {
+  @plan.legs.any(leg => leg.channel == channel and slot < @plan.start + leg.end - leg.first)
+}
+
+test "plans outlast any withdrawals, and a withdrawn movie is only aired for them" (
+  events: [Event],
+) {
+  splits: List<List<Size>> = [[5, 1, 1], [1, 4, 2], [2, 1, 4]]
+  var split = splits[0], withdrawn = Set<Int>(), viewers = List<Viewer>()
+  var carousel =
+    new([timetable.new(13), timetable.new(16), timetable.new(7)], split, 7, max_gap: 16)
+  for event in events + List.filled(8, Event.step(:pass(5))) {
+    match event {
+      :withdraw(movie) => {
+        carousel.withdraw(movie)
+        withdrawn.add(movie)
+      }
+      :step(:join(movie)) => if not withdrawn.has(movie) { viewers.push(carousel.admit(movie)) }
+      :step(:favor(movie)) => split = splits[movie]
+      :step(:pass(slots)) => for _ in 0..slots % 8 {
+        lineup = carousel.next_lineup()
+        for edit viewer in viewers { viewer.live_through(lineup) }
+        for channel, entry in lineup.airings {
+          if entry is some(airing) and withdrawn.has(airing.movie) {
+            expect viewers.any(
+              viewer => viewer.plan.movie == airing.movie
+                and viewer.still_needs(channel, lineup.slot)
+            )
+          }
+        }
+      }
+    }
+
+    carousel.reassign(less(split, withdrawn))
+  }
+
+  expect carousel.depths() == less(split, withdrawn)
+  expect viewers.all(viewer => viewer.has_finished())
+}
+
+fn less(split: [Size], withdrawn: Set<Int>) -> List<Size> {
+  List.filled_by(split.size, movie => if withdrawn.has(movie) { 0 } else { split[movie] })
 }
