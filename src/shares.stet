@@ -14,7 +14,8 @@ pub fn least(timetable: Timetable, max_gap: Int) -> Size? {
 
 // Gives each movie its `least` share, and then each spare channel to the movie whose viewers it
 // saves the most waiting. A further channel always saves less than the one before it, so no other
-// division has a smaller total wait.
+// division has a smaller total wait. A movie whose least share is 0 has been withdrawn, and gets
+// none.
 pub fn divide(
   timetables: [Timetable],
   least_shares: [Size],
@@ -23,15 +24,17 @@ pub fn divide(
 ) -> List<Size> {
   require least_shares.size == timetables.size and viewers.size == timetables.size
   require least_shares.sum() <= channel_count
-  require every movie, share in least_shares { 1 <= share <= timetables[movie].max_depth() }
+  require every movie, share in least_shares { share <= timetables[movie].max_depth() }
   claim result.size == timetables.size and result.sum() <= channel_count
   claim every movie, share in result {
     least_shares[movie] <= share <= timetables[movie].max_depth()
   }
 
+  claim every movie, share in result { (share == 0) == (least_shares[movie] == 0) }
+
   // A channel is left idle only if no movie can use it.
   claim result.sum() == channel_count
-    or every movie, share in result { share == timetables[movie].max_depth() }
+    or every movie, share in result { share == 0 or share == timetables[movie].max_depth() }
 
   var shares = copy least_shares
   for _ in shares.sum()..channel_count {
@@ -47,16 +50,18 @@ pub fn divide(
 fn most_deserving(timetables: [Timetable], shares: [Size], viewers: [Size]) -> Size? {
   require shares.size == timetables.size
   claim if result is none {
-    every movie, share in shares { share == timetables[movie].max_depth() }
+    every movie, share in shares { share == 0 or share == timetables[movie].max_depth() }
   }
 
   var best: Size? = none, best_saving = 0
   for movie, share in shares {
     invariant if best is none {
-      best_saving == 0 and every full in 0..movie { shares[full] == timetables[full].max_depth() }
+      best_saving == 0 and every full in 0..movie {
+        shares[full] == 0 or shares[full] == timetables[full].max_depth()
+      }
     }
 
-    if share == timetables[movie].max_depth() { continue }
+    if share == 0 or share == timetables[movie].max_depth() { continue }
     saving = (viewers[movie] + 1) * timetables[movie].gap(share + 1)
     if saving > best_saving {
       best = movie

@@ -13,6 +13,13 @@ test "popular movies get more channels, and the others keep their least" {
   expect divide(movies, [5, 5, 5], [0, 60_000, 0], 99) == [10, 10, 10]
 }
 
+test "a withdrawn movie gets no channels, however popular it was" {
+  movies = [feature, feature, feature]
+  expect divide(movies, [5, 0, 5], [0, 60_000, 0], 15) == [8, 0, 7]
+  expect divide(movies, [0, 0, 5], [9, 60_000, 0], 15) == [0, 0, 10]
+  expect divide(movies, [0, 0, 0], [9, 60_000, 0], 15) == [0, 0, 0]
+}
+
 type Length = Int where 1 <= it <= 20_000
 type Spare = Int where 0 <= it <= 20
 
@@ -31,6 +38,25 @@ test "no other division has a smaller total wait" (
       }
     }
   }
+}
+
+type Place = Int where 0 <= it <= 3
+
+test "the others are treated as if a withdrawn movie had never been there" (
+  lengths: [Length; 4],
+  asked: [u16; 4],
+  spare: Spare,
+  withdrawn: Place,
+) {
+  var movies = lengths.map(length => timetable.new(length))
+  var viewers = asked.map(count => Size(count))
+  least_shares = List.filled_by(4, movie => Size(if movie == withdrawn { 0 } else { 1 }))
+  var shares = divide(movies, least_shares, viewers, 4 + spare)
+  expect shares.remove(withdrawn) == 0
+
+  _ = movies.remove(withdrawn)
+  _ = viewers.remove(withdrawn)
+  expect shares == divide(movies, [1, 1, 1], viewers, 4 + spare)
 }
 
 fn total_wait(movies: [Timetable], viewers: [Size], shares: [Size]) -> Int {
