@@ -13,19 +13,28 @@ The token shows that the sender's address isn't forged. Send 0 at first. A reque
 
 | Kind | Request | Further fields | Reply |
 |-|-|-|-|
-| 0x01 | ask for a listing | movie (2), counting from 0 in order of title | listing |
+| 0x01 | ask for a listing | place (2), counting the movies on offer from 0 in order of title | listing |
 | 0x02 | ask for a plan | cabin (2), title | plan |
 | 0x03 | subscribe to all the channels, or renew that | | subscribed |
 | 0x04 | unsubscribe | | unsubscribed |
+| 0x05 | withdraw a movie | title | withdrawn |
 
 | Kind | Reply | Further fields |
 |-|-|-|
 | 0x80 | token | token (8) |
-| 0x81 | listing | number of movies (2), bytes in this one (8), its channels (1), its longest wait in ms (4), title |
+| 0x81 | listing | number of movies on offer (2), bytes in this one (8), its channels (1), its longest wait in ms (4), title |
 | 0x82 | plan | run (4), movie (2), start slot (8), slot length in ms (4), wait in ms (4), buffer in bytes (8), and then for each leg: channel (2), first segment (4), number of segments (4) |
 | 0x83 | subscribed | run (4), number of channels (2), ms until the subscription lapses (4) |
 | 0x84 | unsubscribed | |
+| 0x85 | withdrawn | |
 | 0xfe | refused | reason (1): 1 for no such movie, 2 if the sender isn't the box, 3 if there are four subscriptions already |
+
+## Withdrawing a movie
+Only a sender at the box's address may withdraw a movie, and it needn't be subscribed. Any other is refused with reason 2, whatever the title. A title that the server never had is refused with reason 1. Withdrawing a movie again succeeds and changes nothing.
+
+From then until the server restarts, a request for the movie's plan is refused with reason 1, and the listing leaves it out. The later movies move up a place, so a client that sees the number of movies change should begin its listing again. With none left, listing 0 is refused with reason 1.
+
+A plan that was already issued still holds, so its channels carry the movie until it's done with them. The `movie` in a plan, a piece or a spare is the place that the movie had when the server started, and never changes.
 
 ## Pieces
 A box should renew its subscription after 10 seconds, and try again at least once a second until it's answered. From then on, and whenever nobody is subscribed, its requests to subscribe go ahead of the cabins'.

@@ -14,6 +14,7 @@ table Kind     | code: u8 {
   ask_plan     | 0x02
   subscribe    | 0x03
   unsubscribe  | 0x04
+  withdraw     | 0x05
   piece        | 0x40
   spare        | 0x41
   token        | 0x80
@@ -21,6 +22,7 @@ table Kind     | code: u8 {
   plan         | 0x82
   subscribed   | 0x83
   unsubscribed | 0x84
+  withdrawn    | 0x85
   refused      | 0xfe
 }
 
@@ -28,7 +30,12 @@ table Kind     | code: u8 {
 pub data Request { id: u32, token: u64, question: Question }
 pub data Reply { id: u32, answer: Answer }
 
-pub type Question = listing(movie: u16) | plan(cabin: u16, title: Text) | subscribe | unsubscribe
+pub type Question =
+  | listing(movie: u16)
+  | plan(cabin: u16, title: Text)
+  | subscribe
+  | unsubscribe
+  | withdraw(title: Text)
 
 pub type Answer =
   | token(u64)
@@ -36,6 +43,7 @@ pub type Answer =
   | plan(Ticket)
   | subscribed(Lease)
   | unsubscribed
+  | withdrawn
   | refused(Refusal)
 
 pub data Listing { movie_count: u16, size: u64, channels: u8, longest_wait_ms: u32, title: Text }
@@ -106,6 +114,10 @@ pub fn Request.encode(self) -> List<u8> {
     }
     :subscribe => :subscribe
     :unsubscribe => :unsubscribe
+    :withdraw(title) => {
+      body.extend(title)
+      :withdraw
+    }
   }
 
   seal(kind, body)
@@ -132,6 +144,7 @@ fn read_request(kind: Kind, edit fields: Cursor) -> Request {
     :ask_plan => :plan(fields.be16(), read_title(edit fields))
     :subscribe => :subscribe
     :unsubscribe => :unsubscribe
+    :withdraw => :withdraw(read_title(edit fields))
     else => fail Malformed {}
   }
 
@@ -159,6 +172,7 @@ pub fn Reply.encode(self) -> List<u8> {
       :subscribed
     }
     :unsubscribed => :unsubscribed
+    :withdrawn => :withdrawn
     :refused(refusal) => {
       body.push(refusal.code)
       :refused
@@ -183,6 +197,7 @@ fn read_reply(kind: Kind, edit fields: Cursor) -> Reply {
     :plan => :plan(read_ticket(edit fields))
     :subscribed => :subscribed(read_lease(edit fields))
     :unsubscribed => :unsubscribed
+    :withdrawn => :withdrawn
     :refused => :refused(read_refusal(edit fields))
     else => fail Malformed {}
   }

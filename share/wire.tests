@@ -60,6 +60,7 @@ test "requests are laid out as PROTOCOL.md says" {
   expect asking(:plan(3, "up")) == from_hex("434d 02 00000001 0000000000000002 0003 7570 0e114491")
   expect asking(:subscribe) == from_hex("434d 03 00000001 0000000000000002 bea98ce8")
   expect asking(:unsubscribe) == from_hex("434d 04 00000001 0000000000000002 c3da8ab0")
+  expect asking(:withdraw("up")) == from_hex("434d 05 00000001 0000000000000002 7570 13c732c4")
 }
 
 test "replies are laid out as PROTOCOL.md says" {
@@ -78,6 +79,7 @@ test "replies are laid out as PROTOCOL.md says" {
   expect answering(:subscribed(Lease { run: 2, channel_count: 3, duration_ms: 4 }))
     == from_hex("434d 83 00000001 00000002 0003 00000004 a921918c")
   expect answering(:unsubscribed) == from_hex("434d 84 00000001 68288fec")
+  expect answering(:withdrawn) == from_hex("434d 85 00000001 5548a65c")
   expect answering(:refused(:no_such_movie)) == from_hex("434d fe 00000001 01 a6687760")
   expect answering(:refused(:not_the_box)) == from_hex("434d fe 00000001 02 3f6126da")
   expect answering(:refused(:too_many_boxes)) == from_hex("434d fe 00000001 03 4866164c")

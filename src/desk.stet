@@ -96,31 +96,46 @@ fn Desk.answer(self, sender: net.Peer, request: Request, now: MonotonicTime) -> 
       shared_state.change(Shared, (state, _) => state.unsubscribe(sender))
       :unsubscribed
     }
+    :withdraw(title) => @withdraw(endpoint.address, title, now)
   }
 }
 
-fn Desk.listing(self, number: Size) -> Answer {
-  movie = @movies.get(number) else return :refused(:no_such_movie)
-  shared_state.read(Shared, state => :listing(Listing {
-    movie_count: u16(@movies.size),
-    size: u64(movie.cut.size),
-    channels: u8(state.channels_of(number)),
-    longest_wait_ms: u32(state.longest_wait(number).ms()),
-    title: movie.title,
-  }))
+// `place` counts only the movies on offer, whereas a movie's number never changes.
+fn Desk.listing(self, place: Size) -> Answer {
+  shared_state.read(Shared, state => {
+    on_offer = state.on_offer()
+    number = on_offer.get(place) else return :refused(:no_such_movie)
+    :listing(Listing {
+      movie_count: u16(on_offer.size),
+      size: u64(@movies[number].cut.size),
+      channels: u8(state.channels_of(number)),
+      longest_wait_ms: u32(state.longest_wait(number).ms()),
+      title: @movies[number].title,
+    })
+  })
 }
 
+fn Desk.number_of(self, title: Str) -> Size? { @movies.find_where(movie => movie.title == title) }
+
 fn Desk.plan(self, cabin: u16, title: Str, now: MonotonicTime) -> Answer {
-  // Every movie can be asked for, and a cabin is only told what the station has undertaken.
-  claim (result is :plan(_)) == @movies.any(movie => movie.title == title)
+  // Every movie on offer can be asked for, and a cabin is only told what the station has
+  // undertaken.
+  claim (result is :plan(_))
+    == (@movies.any(movie => movie.title == title) and not (Station.offers returned false))
+  claim before Station.offers(_, number) { @movies.get(number)?.title == title }
   claim if result is :plan(ticket) {
     any Station.admit(_, _, number, _) returned admission {
       @movies.get(number)?.title == title and tells(ticket, admission, @settings)
     }
   }
 
-  number = @movies.find_where(movie => movie.title == title) else return :refused(:no_such_movie)
-  admission = shared_state.change(Shared, (state, _) => state.admit(cabin, number, now))
+  number = @number_of(title) else return :refused(:no_such_movie)
+
+  // This is one change, so that no withdrawal can come between the test and the plan.
+  admission = shared_state.change(Shared, (state, _) => {
+    if state.offers(number) { state.admit(cabin, number, now) } else { none }
+  }) else return :refused(:no_such_movie)
+
   :plan(ticket_for(admission, @settings))
 }
 
@@ -160,8 +175,10 @@ fn ticket_for(admission: Admission, settings: Settings) -> Ticket {
   }
 }
 
+fn Desk.is_box(self, address: addr.Addr) -> Bool { address.unmapped() == @settings.box.unmapped() }
+
 fn Desk.subscribe(self, sender: net.Peer, address: addr.Addr, now: MonotonicTime) -> Answer {
-  if address.unmapped() != @settings.box.unmapped() { return :refused(:not_the_box) }
+  if not @is_box(address) { return :refused(:not_the_box) }
   has_room = shared_state.change(Shared, (state, _) => state.subscribe(sender, now))
   if not has_room { return :refused(:too_many_boxes) }
   :subscribed(Lease {
@@ -169,4 +186,12 @@ fn Desk.subscribe(self, sender: net.Peer, address: addr.Addr, now: MonotonicTime
     channel_count: u16(@settings.channel_count),
     duration_ms: u32(subscriptions.lease.ms()),
   })
+}
+
+fn Desk.withdraw(self, address: addr.Addr, title: Str, now: MonotonicTime) -> Answer {
+  if not @is_box(address) { return :refused(:not_the_box) }
+  number = @number_of(title) else return :refused(:no_such_movie)
+  was_on_offer = shared_state.change(Shared, (state, _) => state.withdraw(number, now))
+  if was_on_offer { Log.line("withdrew {title}") }
+  :withdrawn
 }

@@ -351,3 +351,126 @@ test "a disk that has hung is logged, and doesn't keep the server from answering
     expect since.exit_codes() == [0] and checkpoint().at - since.at < 1000
   })
 }
+
+// Each has 64 segments.
+const abc = [("a", film(3, 64_000)), ("b", film(4, 64_000)), ("c", film(5, 64_000))]
+
+fn with_abc(more_options: Str = "", scenario: fn()) {
+  scenarios.run(
+    main,
+    settings: "--listen 127.0.0.1:8090 --movies movies --channels 8 --segment-bytes 1000 {more_options}".words()
+      .list(),
+    files: [("movies/a", abc[0].1), ("movies/b", abc[1].1), ("movies/c", abc[2].1)],
+    scenario,
+  )
+}
+
+fn withdraw(title: Str) { expect ask("box", :withdraw(title)) == :withdrawn }
+
+// Returns each movie's title, channels and longest wait in ms.
+fn listed() -> List<(Text, Int, Int)> {
+  var listings = List<wire.Listing>()
+  while ask("cabin", :listing(u16(listings.size))) is :listing(listing) { listings.push(listing) }
+  expect ask("cabin", :listing(u16(listings.size))) == :refused(:no_such_movie)
+  expect listings.all(listing => listing.movie_count == listings.size)
+  listings.map(listing => (copy listing.title, Int(listing.channels), Int(listing.longest_wait_ms)))
+}
+
+fn expect_all_listed() {
+  expect listed() == [("a", 3, 18_000), ("b", 3, 18_000), ("c", 2, 34_000)]
+}
+
+test "a withdrawn movie leaves the listing, and the others get its channels" {
+  with_abc(() => {
+    expect_all_listed()
+    withdraw("b")
+    wait(each(0s, 3s, 2m))
+    expect listed() == [("a", 4, 10_000), ("c", 4, 10_000)]
+    expect ask("cabin", :plan(1, "b")) == :refused(:no_such_movie)
+    expect plan_for("cabin", "c").movie == 2
+  })
+}
+
+test "a movie that moves up in the listing keeps its own size" {
+  with_server(() => {
+    withdraw("jaws")
+    expect ask("cabin", :listing(0)) is :listing(first)
+      and first.title == "titanic"
+      and first.size == 3200
+  })
+}
+
+fn crowd_for(title: Str) {
+  for cabin in 1..=20 { _ = plan_for("cabin", title, u16(cabin)) }
+}
+
+test "withdrawing a movie again succeeds, and neither logs it nor divides the channels" {
+  with_abc(() => {
+    since = checkpoint()
+    withdraw("b")
+    crowd_for("c")
+    withdraw("b")
+    wait(3s)
+    expect listed() == [("a", 4, 10_000), ("c", 4, 10_000)]
+    expect since.log_lines().size == 1 and since.was_logged("withdrew b")
+  })
+}
+
+test "a withdrawal does nothing if it's from another address, lacks a token or has an unknown title" {
+  (box, refusal) = each(("127.0.0.2", wire.Refusal.not_the_box), ("127.0.0.1", :no_such_movie))
+  with_abc("--box {box}", () => {
+    since = checkpoint()
+    if refusal is :not_the_box { expect ask("other", :withdraw("b")) == :refused(refusal) }
+    for title in ["zz", "", "B"] { expect ask("other", :withdraw(title)) == :refused(refusal) }
+    for token in [0, token_of("other")] {
+      expect ask_with(token, "box", :withdraw("b")) is :token(_)
+    }
+
+    wait(3s)
+    expect_all_listed()
+    expect since.log_lines() == []
+  })
+}
+
+test "the channels are still divided by popularity each minute after a withdrawal" {
+  with_abc(() => {
+    (before, after) = each((0s, 65s), (50s, 15s))
+    wait(before)
+    withdraw("b")
+    crowd_for("c")
+    wait(after)
+    expect listed() == [("a", 2, 34_000), ("c", 6, 4000)]
+  })
+}
+
+test "a withdrawal divides the channels by popularity, and a refused request doesn't count" {
+  with_abc(() => {
+    crowd_for("c")
+    withdraw("b")
+    expect listed() == [("a", 2, 34_000), ("c", 6, 4000)]
+
+    for cabin in 1..=20 {
+      expect ask("cabin", :plan(u16(cabin), "b")) == :refused(:no_such_movie)
+    }
+
+    wait(2m)
+    expect listed() == [("a", 2, 34_000), ("c", 6, 4000)]
+  })
+}
+
+test "the server runs on with every movie withdrawn, and a restart brings them back" {
+  with_abc(() => {
+    for (title, _) in abc { withdraw(title) }
+    expect listed() == []
+    wait(3s)
+    expect ask("box", :subscribe) is :subscribed(_)
+    expect write_bytes("box", [], 2m).bytes().is_empty()
+    withdraw("a")
+
+    scenarios.start([])
+    expect_all_listed()
+    for (title, contents) in abc {
+      expect scenarios.read_file_bytes("movies/{title}") == contents
+    }
+  })
+}

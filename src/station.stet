@@ -12,7 +12,7 @@ import ./plan { Plan }
 import ./popularity { Popularity }
 import ./shares
 import ./subscriptions { Subscriptions }
-import ./timetable { Timetable }
+import ./timetable
 
 // A slot is lined up while the one before it is on the air, so a new plan can't start in either of
 // those. That also gives the cabin at least a whole slot to tune in.
@@ -60,9 +60,8 @@ pub type Station {
   claim (@carousel.max_gap + lead_slots) * @settings.slot_length.micros()
     <= (@settings.max_wait - pace.grace(@settings.slot_length)).micros()
 
-  // However the channels are divided, every movie has enough of them.
-  claim are_enough(@least_shares, @carousel.timetables, @carousel.max_gap)
-  claim are_enough(@shares, @carousel.timetables, @carousel.max_gap)
+  // However the channels are divided, every movie on offer has enough of them.
+  claim @carousel.accepts(@least_shares) and @carousel.accepts(@shares)
   claim @carousel.channel_count() == @settings.channel_count
   claim @pace.slot_length == @settings.slot_length
   claim @cuts.size == @carousel.timetables.size
@@ -89,11 +88,6 @@ pub type Station {
 spec fn Station.until_slot(self, slot: Int, now: MonotonicTime) -> Int {
   on_air = @carousel.slot - lead_slots
   (slot - on_air) * @settings.slot_length.micros() - (now - @pace.slot_began).micros()
-}
-
-spec fn are_enough(counts: [Size], timetables: [Timetable], max_gap: Int) -> Bool {
-  counts.size == timetables.size
-    and every movie, count in counts { timetables[movie].is_enough(count, max_gap) }
 }
 
 // Fails unless there are enough channels to keep every movie's wait within the limit.
@@ -148,7 +142,11 @@ pub fn Station.begin_slot(edit self, now: MonotonicTime) -> Lineup {
   claim every plan in old @carousel.issued { result.serves(plan) }
 
   @pace.begin_slot(now)
-  if now - @divided_at >= division_interval { @divide_channels(now) }
+  if now - @divided_at >= division_interval {
+    @divide_channels(now)
+    @divided_at = now
+  }
+
   @carousel.reassign(@shares)
   @carousel.next_lineup()
 }
@@ -176,11 +174,31 @@ pub fn Station.until_next_slot(edit self, now: MonotonicTime) -> Duration {
 fn Station.divide_channels(edit self, now: MonotonicTime) {
   viewers = @popularity.viewers(@shares.size, now)
   @shares = shares.divide(@carousel.timetables, @least_shares, viewers, @settings.channel_count)
-  @divided_at = now
+}
+
+pub fn Station.offers(self, movie: Size) -> Bool { @carousel.offers(movie) }
+
+// Returns the movies that haven't been withdrawn, in order.
+pub fn Station.on_offer(self) -> List<Size> {
+  List.filled_by(@cuts.size, movie => Size(movie)).filter(movie => @offers(movie))
+}
+
+// Returns false if the movie had been withdrawn already. Plans that were issued for it still hold.
+pub fn Station.withdraw(edit self, movie: Size, now: MonotonicTime) -> Bool {
+  require movie < @cuts.size
+
+  if not @offers(movie) { return false }
+  @carousel.withdraw(movie)
+  @least_shares[movie] = 0
+  @shares[movie] = 0
+  @divide_channels(now)
+  @carousel.reassign(@shares)
+  true
 }
 
 pub fn Station.admit(edit self, cabin: u16, movie: Size, now: MonotonicTime) -> Admission {
   require movie < @cuts.size
+  proved require @offers(movie)
   claim @settings.slot_length * 2 < result.wait <= @settings.max_wait
   claim if (old @pace).can_catch_up(now) { @pace.put_off == old @pace.put_off }
 
