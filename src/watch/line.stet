@@ -23,14 +23,20 @@ pub fn connect(host: Host, port: net.Port) -> Line {
   Line { socket }
 }
 
-// Fails if the server refuses. Pieces that arrive before the answer are dropped.
+// Fails if the server refuses.
 pub fn Line.ask(edit self, question: Question) -> Answer {
+  answer = @answer_to(question)
+  if answer is :refused(refusal) { fail error.other("{refusal.message}") }
+  answer
+}
+
+// The answer may be a refusal. Pieces that arrive before it are dropped.
+pub fn Line.answer_to(edit self, question: Question) -> Answer {
   for _ in 0..max_attempts {
     @send(question)
     match @wait_for_answer() {
       none => {}
       some(:token(token)) => @token = token
-      some(:refused(refusal)) => fail error.other("{refusal.message}")
       some(answer) => return answer
     }
   }

@@ -1,4 +1,5 @@
 // watch --server HOST:PORT [--cabin NUMBER] [TITLE]
+// watch --server HOST:PORT --withdraw TITLE
 //
 // A distribution box and one cabin in a single program, for trying out the server.
 import cli
@@ -7,7 +8,7 @@ import io
 import queue { Queue }
 import settings
 import tasks
-import /share/wire { Lease, Ticket }
+import /share/wire { Lease, Listing, Ticket }
 import ./line { Line }
 import ./receiver
 
@@ -15,14 +16,16 @@ import ./receiver
 data Options {
   server: settings.Peer,  // where the carousel listens
   cabin: u16 = 1,         // this cabin's number
+  withdraw: Text?,        // take this movie off offer, until the server restarts
   title: Text?,           // the movie to watch
-}
+} where withdraw is none or title is none, "give either --withdraw or a movie to watch"
 
-Options is cli.Cli { title as "TITLE" }
+Options is cli.Cli { withdraw as "--withdraw TITLE", title as "TITLE" }
 
 fn main() {
   options = cli.read<Options>("watch")
   var line = line.connect(options.server.host, options.server.port)
+  if options.withdraw is some(unwanted) { return withdraw(edit line, unwanted) }
   title = options.title else return list_movies(edit line)
 
   :subscribed(lease) = line.ask(:subscribe) else fail wrong_answer()
@@ -36,16 +39,37 @@ fn main() {
 
 fn wrong_answer() -> error.Error { error.other("the server's answer doesn't fit the question") }
 
+fn withdraw(edit line: Line, title: Str) {
+  match line.answer_to(:withdraw(title)) {
+    :withdrawn => {}
+    :refused(:not_the_box) => fail error.other("only the distribution box may withdraw a movie")
+    :refused(refusal) => fail error.other("{refusal.message}")
+    else => fail wrong_answer()
+  }
+}
+
 fn list_movies(edit line: Line) {
-  var number = u16(0)
-  loop {
-    :listing(movie) = line.ask(:listing(number)) else fail wrong_answer()
+  for movie in movies_on_offer(edit line) {
     wait = Duration.from_ms(movie.longest_wait_ms)
     Console.print(
       "{movie.title}: {Int(movie.channels).with_noun("channel", "channels")}, a wait of up to {wait}"
     )
-    number += 1
-    if number >= movie.movie_count { return }
+  }
+}
+
+// A withdrawal renumbers the movies, so this starts over if there's one meanwhile.
+fn movies_on_offer(edit line: Line) -> List<Listing> {
+  var movies = List<Listing>()
+  loop {
+    match line.answer_to(:listing(u16(movies.size))) {
+      :listing(movie) if movies.is_empty() or movie.movie_count == movies[0].movie_count => {
+        movies.push(movie)
+        if movies.size >= movie.movie_count { return movies }
+      }
+      :refused(:no_such_movie) if movies.is_empty() => return movies
+      :listing(_) | :refused(:no_such_movie) => movies.clear()
+      else => fail wrong_answer()
+    }
   }
 }
 

@@ -1,5 +1,10 @@
 // These tests run the real server and the real viewer together, on a simulated machine.
-import server/scenarios { HostProcess, host, kill, main_host, run_command, start, wait }
+import net
+import random
+import tasks
+import server/scenarios {
+  CommandResult, HostProcess, host, kill, main_host, run_command, start, wait,
+}
 import /src/main as server
 
 with scenarios
@@ -160,4 +165,119 @@ test "whatever is damaged, a viewer shows just the rest, and ends" (
   channels: FewChannels,
 ) {
   expect_to_lose(damaged, "--slot {slot_seconds}s --channels {channels} --max-wait 20m")
+}
+
+fn noise(seed: u64) -> List<u8> {
+  var rng = random.new(seed)
+  List.filled_by(64_000, _ => u8(rng.below(256)))
+}
+
+const a = noise(1)
+const b = noise(2)
+const c = noise(3)
+
+fn with_abc(scenario: fn()) {
+  scenarios.run(
+    server.main,
+    settings: "--listen 0.0.0.0:8090 --movies movies --channels 8 --segment-bytes 1000".words()
+      .list(),
+    files: [("movies/a", a), ("movies/b", b), ("movies/c", c)],
+    other_programs: _ => main(),
+    scenario,
+  )
+}
+
+fn run_watch(arguments: Str = "") -> CommandResult {
+  run_command("--server 127.0.0.1:8090 {arguments}", program: "watch")
+}
+
+const first_listing = """
+  a: 3 channels, a wait of up to 18s
+  b: 3 channels, a wait of up to 18s
+  c: 2 channels, a wait of up to 34s
+
+  """
+
+test "a movie that's withdrawn can't be watched, and the others still can" {
+  with_abc(() => {
+    for _ in 0..2 { expect run_watch("--withdraw b") == CommandResult {} }
+    wait(3s)
+    expect run_watch().stdout
+      == "a: 4 channels, a wait of up to 10s\nc: 4 channels, a wait of up to 10s\n"
+
+    refused = run_watch("b")
+    expect refused.exit_code == 1 and refused.stderr.contains("there's no such movie")
+    viewer = start_watching("c")
+    expect viewer.wait_for_exit(2m) == 0 and viewer.stdout_bytes() == c
+  })
+}
+
+test "a viewer sees the rest of a movie that's withdrawn" {
+  with_abc(() => {
+    viewer = start_watching("b")
+    wait(each(100ms, 30s))
+    for title in ["a", "b", "c"] { expect run_watch("--withdraw {title}") == CommandResult {} }
+    expect viewer.wait_for_exit(2m) == 0 and viewer.stdout_bytes() == b
+  })
+}
+
+test "a withdrawal that's refused says why, and one without exactly one title isn't sent" {
+  with_abc(() => {
+    for title in ["b", "zz"] {
+      refused =
+        host("cabin").run_command("--server server:8090 --withdraw {title}", program: "watch")
+      expect refused.exit_code == 1
+        and refused.stderr.contains("only the distribution box may withdraw a movie")
+    }
+
+    unknown = run_watch("--withdraw zz")
+    expect unknown.exit_code == 1 and unknown.stderr.contains("there's no such movie")
+    for arguments in ["--withdraw", "b --withdraw", "--withdraw b c"] {
+      expect run_watch(arguments).exit_code == 2
+    }
+
+    expect run_watch().stdout == first_listing
+  })
+}
+
+test "with no movies left, nothing is listed until the server restarts" {
+  with_abc(() => {
+    for title in ["a", "b", "c"] { expect run_watch("--withdraw {title}") == CommandResult {} }
+    expect run_watch() == CommandResult {}
+    start([])
+    expect run_watch().stdout == first_listing
+  })
+}
+
+// Passes a viewer's requests on, and withdraws those movies just before it asks for that place.
+fn relay_listing(near: net.Socket, place: u16, unwanted: [Str]) {
+  var box = line.connect("127.0.0.1", 8090)
+  loop {
+    var bytes = List<u8>()
+    :ok(_, viewer) = Udp.receive(near, edit bytes, wire.max_datagram_size) else return
+    request = wire.decode_request(bytes) else panic("not a request")
+    if request.question == :listing(place) {
+      for title in unwanted { expect box.ask(:withdraw(title)) == :withdrawn }
+    }
+
+    _ = Udp.reply(
+      near,
+      viewer,
+      wire.Reply { id: request.id, answer: box.answer_to(request.question) }.encode(),
+    )
+  }
+}
+
+test "a withdrawal in the middle of a listing hides none of the other movies" {
+  (unwanted, left) = each(("a", "b c"), ("b", "a c"), ("c", "a b"), ("a b", "c"), ("a b c", ""))
+  place = each(u16(1), 2)
+  with_abc(() => {
+    near = net.listen_udp("127.0.0.1", 8091)
+    listed = tasks.cancel_when(
+      () => run_command("--server 127.0.0.1:8091", program: "watch"),
+      () => relay_listing(near, place, unwanted.words().list()),
+    )
+    expect listed.exit_code == 0
+      and listed.stdout.lines().map(one => one.cut(':').0).join(" ") == left
+  })
 }
