@@ -19,6 +19,7 @@ fn main() {
   }
 
   every_default_channel_with_spares()
+  the_most_movies_are_withdrawn()
 }
 
 fn every_cabin_asks_during_a_movie() {
@@ -67,6 +68,33 @@ fn every_default_channel_with_spares() {
   movie = film(4_000_000)
   for number in 0..8 { io.save("full/{number}", movie, durable: false) }
   with_server("--movies full --repair 16", () => check_watching("7", movie))
+}
+
+// The channels are divided afresh for each, while the last movie plays.
+fn the_most_movies_are_withdrawn() {
+  io.make_folders("ending")
+  movie = film(200)
+  for number in 0..1024 {
+    io.save("ending/{number.zero_pad(4)}", movie, durable: false)
+  }
+
+  with_server("--movies ending --channels 1024 --slot 100ms --segment-bytes 10", () => {
+    _ = tasks.all(() => check_watching("1023", movie), () => withdraw_all_but_the_last())
+    var line = line.connect("127.0.0.1", port())
+    :listing(last) = line.ask(:listing(0)) else panic("no listing")
+    if last.title != "1023" or last.movie_count != 1 or last.channels != 6 {
+      panic("the last movie isn't listed as it should be")
+    }
+  })
+}
+
+fn withdraw_all_but_the_last() {
+  tasks.each_index(33, caller => {
+    var line = line.connect("127.0.0.1", port())
+    for step in 0..31 {
+      :withdrawn = line.ask(:withdraw((caller * 31 + step).zero_pad(4))) else panic("not withdrawn")
+    }
+  })
 }
 
 fn film(size: Size) -> List<u8> {
