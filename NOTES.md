@@ -26,7 +26,7 @@
 - A cabin waits at least two slots.
 - Any sender at the box's address may withdraw a movie, subscribed or not. Any other is refused as not the box, whatever the title. A title that the server never had is refused as unknown. Withdrawing a movie again succeeds and changes nothing, so the log names it once.
 - A withdrawn movie is refused like an unknown title, and such a request doesn't count as the cabin's latest. The listing leaves it out, and numbers the rest from 0. Plans, pieces and spares keep the numbers that the movies had at the start.
-- A withdrawal divides the channels afresh at once, and doesn't move the next minute's division. A channel that no plan needs stops carrying the movie within two slots.
+- A withdrawal has the channels divided afresh when the next slot begins, and doesn't move the next minute's division. A channel that no plan needs stops carrying the movie within two slots.
 - Every movie may be withdrawn, and the server keeps running. No file is touched, and a restart brings them all back.
 - The server reads every movie through before it listens. It leaves out hidden files and subfolders, and doesn't see a movie that's added later. A link to nothing is left out too, but one that leads out of the folder stops it from starting.
 - It won't start with no movies, an empty one, too few channels for `--max-wait`, or a `--max-wait` that even 10 channels can't meet. It says which, and exits with 1.

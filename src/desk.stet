@@ -96,7 +96,7 @@ fn Desk.answer(self, sender: net.Peer, request: Request, now: MonotonicTime) -> 
       shared_state.change(Shared, (state, _) => state.unsubscribe(sender))
       :unsubscribed
     }
-    :withdraw(title) => @withdraw(endpoint.address, title, now)
+    :withdraw(title) => @withdraw(endpoint.address, title)
   }
 }
 
@@ -188,10 +188,10 @@ fn Desk.subscribe(self, sender: net.Peer, address: addr.Addr, now: MonotonicTime
   })
 }
 
-fn Desk.withdraw(self, address: addr.Addr, title: Str, now: MonotonicTime) -> Answer {
+fn Desk.withdraw(self, address: addr.Addr, title: Str) -> Answer {
   if not @is_box(address) { return :refused(:not_the_box) }
   number = @number_of(title) else return :refused(:no_such_movie)
-  was_on_offer = shared_state.change(Shared, (state, _) => state.withdraw(number, now))
+  was_on_offer = shared_state.change(Shared, (state, _) => state.withdraw(number))
   if was_on_offer { Log.line("withdrew {title}") }
   :withdrawn
 }

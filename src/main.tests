@@ -384,10 +384,18 @@ test "a withdrawn movie leaves the listing, and the others get its channels" {
   with_abc(() => {
     expect_all_listed()
     withdraw("b")
-    wait(each(0s, 3s, 2m))
+    wait(each(1001ms, 3s, 2m))
     expect listed() == [("a", 4, 10_000), ("c", 4, 10_000)]
     expect ask("cabin", :plan(1, "b")) == :refused(:no_such_movie)
     expect plan_for("cabin", "c").movie == 2
+  })
+}
+
+test "a withdrawn movie is refused and unlisted at once, even before the next slot" {
+  with_abc("--slot 1m --max-wait 2h", () => {
+    withdraw("b")
+    expect listed().map(movie => copy movie.0) == ["a", "c"]
+    expect ask("cabin", :plan(1, "b")) == :refused(:no_such_movie)
   })
 }
 
@@ -408,6 +416,7 @@ test "withdrawing a movie again succeeds, and neither logs it nor divides the ch
   with_abc(() => {
     since = checkpoint()
     withdraw("b")
+    wait(2s)
     crowd_for("c")
     withdraw("b")
     wait(3s)
@@ -437,6 +446,7 @@ test "the channels are still divided by popularity each minute after a withdrawa
     (before, after) = each((0s, 65s), (50s, 15s))
     wait(before)
     withdraw("b")
+    wait(each(0s, 2s))
     crowd_for("c")
     wait(after)
     expect listed() == [("a", 2, 34_000), ("c", 6, 4000)]
@@ -447,6 +457,7 @@ test "a withdrawal divides the channels by popularity, and a refused request doe
   with_abc(() => {
     crowd_for("c")
     withdraw("b")
+    wait(3s)
     expect listed() == [("a", 2, 34_000), ("c", 6, 4000)]
 
     for cabin in 1..=20 {

@@ -55,7 +55,8 @@ pub type Station {
   popularity: Popularity,
   least_shares: List<Size>,
   shares: List<Size>,
-  divided_at: MonotonicTime,
+  minute_began: MonotonicTime,
+  is_division_due: Bool = false,
 }
   claim (@carousel.max_gap + lead_slots) * @settings.slot_length.micros()
     <= (@settings.max_wait - pace.grace(@settings.slot_length)).micros()
@@ -123,7 +124,7 @@ pub fn new(movies: [Movie], settings: Settings, now: MonotonicTime) -> Station {
     popularity: popularity.new(),
     least_shares,
     shares: first_shares,
-    divided_at: now,
+    minute_began: now,
   }
 }
 
@@ -142,11 +143,12 @@ pub fn Station.begin_slot(edit self, now: MonotonicTime) -> Lineup {
   claim every plan in old @carousel.issued { result.serves(plan) }
 
   @pace.begin_slot(now)
-  if now - @divided_at >= division_interval {
-    @divide_channels(now)
-    @divided_at = now
+  if now - @minute_began >= division_interval {
+    @minute_began = now
+    @is_division_due = true
   }
 
+  if @is_division_due { @divide_channels(now) }
   @carousel.reassign(@shares)
   @carousel.next_lineup()
 }
@@ -174,6 +176,7 @@ pub fn Station.until_next_slot(edit self, now: MonotonicTime) -> Duration {
 fn Station.divide_channels(edit self, now: MonotonicTime) {
   viewers = @popularity.viewers(@shares.size, now)
   @shares = shares.divide(@carousel.timetables, @least_shares, viewers, @settings.channel_count)
+  @is_division_due = false
 }
 
 pub fn Station.offers(self, movie: Size) -> Bool { @carousel.offers(movie) }
@@ -184,15 +187,16 @@ pub fn Station.on_offer(self) -> List<Size> {
 }
 
 // Returns false if the movie had been withdrawn already. Plans that were issued for it still hold.
-pub fn Station.withdraw(edit self, movie: Size, now: MonotonicTime) -> Bool {
+pub fn Station.withdraw(edit self, movie: Size) -> Bool {
   require movie < @cuts.size
 
   if not @offers(movie) { return false }
   @carousel.withdraw(movie)
   @least_shares[movie] = 0
   @shares[movie] = 0
-  @divide_channels(now)
-  @carousel.reassign(@shares)
+
+  // This is left for the next slot, or a burst of withdrawals could hold up the pieces.
+  @is_division_due = true
   true
 }
 

@@ -70,7 +70,7 @@ fn every_default_channel_with_spares() {
   with_server("--movies full --repair 16", () => check_watching("7", movie))
 }
 
-// The channels are divided afresh for each, while the last movie plays.
+// They're withdrawn while the last movie plays.
 fn the_most_movies_are_withdrawn() {
   io.make_folders("ending")
   movie = film(200)
