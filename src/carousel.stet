@@ -36,6 +36,13 @@ pub type Carousel {
     every leg in plan.legs { is_kept(plan, leg, @slot, @channels, @timetables) }
   }
 
+  // A channel is only booked for as long as a plan needs it.
+  claim every number, channel in @channels {
+    if channel.booked_until > @slot {
+      channel.duty is some(duty) and @is_needed(number, duty.movie, channel.booked_until - 1)
+    }
+  }
+
   // No plan is forgotten, no movie is recut, and no slot is skipped or repeated.
   claim every method {
     every plan in old @issued { @issued.has(plan) }
@@ -80,6 +87,14 @@ spec fn is_kept(
     and duty.movie == plan.movie
     and duty.movie < timetables.size
     and timetables[duty.movie].carries(duty.layer, plan.start, leg.first, leg.end)
+}
+
+// Some plan for the movie has a leg on the channel that isn't over before that slot.
+pub spec fn Carousel.is_needed(self, channel: Int, movie: Int, slot: Int) -> Bool {
+  any plan in @issued {
+    plan.movie == movie
+      and any leg in plan.legs { leg.channel == channel and slot < plan.start + leg.size() }
+  }
 }
 
 // `shares` says how many channels each movie gets.
@@ -145,6 +160,12 @@ fn book(edit channels: [Channel], plan: Plan) {
     channels[leg.channel].booked_until >= plan.start + leg.size()
   }
 
+  claim every number, channel in channels {
+    channel.booked_until == (old channels)[number].booked_until or any leg in plan.legs {
+      leg.channel == number and channel.booked_until == plan.start + leg.size()
+    }
+  }
+
   for leg in plan.legs {
     edit channel = channels[leg.channel]
     channel.booked_until = max(channel.booked_until, plan.start + leg.size())
@@ -192,6 +213,13 @@ pub fn Carousel.next_lineup(edit self) -> Lineup {
 
   // No plan is let down, however long ago it was issued.
   claim every plan in @issued { result.serves(plan) }
+
+  // A withdrawn movie is only aired for the plans that were issued before.
+  claim every channel, entry in result.airings {
+    if entry is some(airing) and not @offers(airing.movie) {
+      @is_needed(channel, airing.movie, result.slot)
+    }
+  }
 
   lineup = Lineup { slot: @slot, airings: @channels.map(channel => @airing_on(channel)) }
   @slot += 1

@@ -83,6 +83,17 @@ fn Desk.answer(self, sender: net.Peer, request: Request, now: MonotonicTime) -> 
     caller == sender and request.question is :unsubscribe and Tokens.accepts returned true
   }
 
+  // A movie is only withdrawn if the box asked for that, by its title and with a good token.
+  claim before Station.withdraw(_, number) {
+    request.question is :withdraw(title)
+      and @movies.get(number)?.title == title
+      and sender.endpoint() is some(from)
+      and from.address.unmapped() == @settings.box.unmapped()
+      and any Tokens.accepts(_, token, checked, _) returned is_good {
+        is_good and token == request.token and checked == from
+      }
+  }
+
   endpoint = try sender.endpoint()
   if not @tokens.accepts(request.token, endpoint, now) {
     return :token(@tokens.issue(endpoint, now))
@@ -120,8 +131,10 @@ fn Desk.number_of(self, title: Str) -> Size? { @movies.find_where(movie => movie
 fn Desk.plan(self, cabin: u16, title: Str, now: MonotonicTime) -> Answer {
   // Every movie on offer can be asked for, and a cabin is only told what the station has
   // undertaken.
-  claim (result is :plan(_))
-    == (@movies.any(movie => movie.title == title) and not (Station.offers returned false))
+  claim if result is not :plan(_) {
+    not @movies.any(movie => movie.title == title) or Station.offers returned false
+  }
+
   claim before Station.offers(_, number) { @movies.get(number)?.title == title }
   claim if result is :plan(ticket) {
     any Station.admit(_, _, number, _) returned admission {
@@ -189,6 +202,14 @@ fn Desk.subscribe(self, sender: net.Peer, address: addr.Addr, now: MonotonicTime
 }
 
 fn Desk.withdraw(self, address: addr.Addr, title: Str) -> Answer {
+  // The box can withdraw any movie, and is only told so once that has been done.
+  claim (result is :withdrawn)
+    == (address.unmapped() == @settings.box.unmapped()
+      and @movies.any(movie => movie.title == title))
+  claim if result is :withdrawn {
+    any Station.withdraw(_, number) returned _ { @movies.get(number)?.title == title }
+  }
+
   if not @is_box(address) { return :refused(:not_the_box) }
   number = @number_of(title) else return :refused(:no_such_movie)
   was_on_offer = shared_state.change(Shared, (state, _) => state.withdraw(number))

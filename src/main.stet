@@ -66,9 +66,11 @@ fn serve(socket: net.Socket, movies: [Movie], settings: Settings) -> Bool {
   // Most calls on files block the core, so a slow disk would hold up the pieces. This one doesn't.
   claim never uses files except [io.File.read_at]
 
-  // There's no way around the claims on who may subscribe, and on who is sent the channels.
+  // There's no way around the claims on who may subscribe or withdraw a movie, and on who is sent
+  // the channels.
   claim never uses Station.subscribe except [desk.Desk.answer]
   claim never uses Station.unsubscribe except [desk.Desk.answer]
+  claim never uses Station.withdraw except [desk.Desk.answer]
   claim never uses Udp.reply except [desk.Desk.handle, transmitter.send_slot]
   claim never uses Udp.reply_all except [transmitter.send_slot]
 

@@ -77,9 +77,21 @@ pub type Station {
   claim every method { @cuts == old @cuts and @settings == old @settings }
   claim every method except [begin_slot] { @carousel.slot == old @carousel.slot }
 
+  // A movie stays on offer until it's withdrawn.
+  claim every method except [withdraw] {
+    every movie in 0..@cuts.size { @offers(movie) == (old self).offers(movie) }
+  }
+
   // No number of requests for plans can touch a subscription.
   claim every method except [subscribe, unsubscribe] {
     identical(@subscriptions, old @subscriptions)
+  }
+
+  // Whatever is done, a movie that has been withdrawn never gets another plan.
+  claim every method {
+    every plan in @carousel.issued {
+      (old @carousel.issued).has(plan) or (old self).offers(plan.movie)
+    }
   }
 
   // No slot's time is ever brought forward, or put back without that being counted for the log.
@@ -95,6 +107,10 @@ spec fn Station.until_slot(self, slot: Int, now: MonotonicTime) -> Int {
 pub fn new(movies: [Movie], settings: Settings, now: MonotonicTime) -> Station {
   claim if succeeds {
     result.settings == settings and result.cuts == movies.map(movie => movie.cut)
+  }
+
+  claim if succeeds {
+    every movie in 0..movies.size { result.offers(movie) }
   }
 
   time_for_slots = settings.max_wait - pace.grace(settings.slot_length)
@@ -142,6 +158,13 @@ pub fn Station.begin_slot(edit self, now: MonotonicTime) -> Lineup {
   // No plan that a cabin was ever given is let down, however the channels have been divided since.
   claim every plan in old @carousel.issued { result.serves(plan) }
 
+  // A withdrawn movie is only on a channel that one of its plans isn't done with.
+  claim every channel, entry in result.airings {
+    if entry is some(airing) and not @offers(airing.movie) {
+      @carousel.is_needed(channel, airing.movie, result.slot)
+    }
+  }
+
   @pace.begin_slot(now)
   if now - @minute_began >= division_interval {
     @minute_began = now
@@ -183,12 +206,20 @@ pub fn Station.offers(self, movie: Size) -> Bool { @carousel.offers(movie) }
 
 // Returns the movies that haven't been withdrawn, in order.
 pub fn Station.on_offer(self) -> List<Size> {
+  claim every movie in 0..@cuts.size { result.has(movie) == @offers(movie) }
+
   List.filled_by(@cuts.size, movie => Size(movie)).filter(movie => @offers(movie))
 }
 
 // Returns false if the movie had been withdrawn already. Plans that were issued for it still hold.
 pub fn Station.withdraw(edit self, movie: Size) -> Bool {
   require movie < @cuts.size
+  claim every other in 0..@cuts.size {
+    @offers(other) == (other != movie and (old self).offers(other))
+  }
+
+  claim result == (old self).offers(movie)
+  claim if not result { identical(self, old self) }
 
   if not @offers(movie) { return false }
   @carousel.withdraw(movie)
