@@ -109,8 +109,10 @@ pub fn Timetable.span(self, layer: Size, start: Size) -> Span {
   // So its position goes up by one in each slot.
   prove every segment in first..end { @position(layer, start + segment - first) == segment } by {
     if layer == 0 {
+      // Layer 0 starts over after its own gap.
       remainder_counts_up(start, segment - first, @gaps[0])
     } else {
+      // Any other starts over after the gap of the layer before it.
       remainder_counts_up(start + @gaps[layer], segment - first, @gaps[layer - 1])
     }
   }
