@@ -28,6 +28,15 @@ Each file in the folder is a movie, and its name is its title. This one lasts te
 
 If the machine has several addresses, give `--listen` the one that the box calls (NOTES.md says why). PROTOCOL.md has all that you need to write a box or a cabin.
 
+## Withdrawing a movie
+When a movie's license ends, run this from the box's address:
+
+    tmp/watch --server 127.0.0.1:9000 --withdraw static
+
+The movie leaves the listing at once, no cabin gets a new plan for it, and its channels go to the other movies. **A cabin that already has a plan still sees the movie to its end,** and the channels that it needs carry the movie until then. That can take the movie's length plus its wait, so withdraw it that much earlier if it has to be off the air by a set time.
+
+The file isn't touched, and a restart brings the movie back. To keep it away, take the file out of the folder too.
+
 ## Repairing lost pieces
 Without repair, one lost datagram costs a cabin a whole segment. With `--repair N`, each segment is followed by spare pieces, from which a cabin rebuilds it without asking. That makes up for any two lost datagrams of a segment, or any run of up to N (or of as many as it has pieces, if that is fewer), and often for more. `watch` repairs by itself, and a box or cabin that drops spares works as before.
 
@@ -57,13 +66,13 @@ Begin reading at src/timetable.stet, which has a picture. src/carousel.stet issu
 These hold for every movie length, joining time and history. They're claimed of the functions that the server calls, most of them in src/station.stet.
 
 **Plans and channels**
-- Every movie can be asked for. The plan covers all of it, each segment in a slot before the one in which it plays, and the cabin's ticket says just what the plan does.
-- No plan is forgotten. In every slot, each channel is given the segment that any plan expects of it, however the channels have been reassigned since.
+- Every movie that hasn't been withdrawn can be asked for. The plan covers all of it, each segment in a slot before the one in which it plays, and the cabin's ticket says just what the plan does.
+- No plan is forgotten. In every slot, each channel is given the segment that any plan expects of it, however the channels have been reassigned since, and even if its movie has been withdrawn.
 - Each slot is lined up once. What's made ready to send is the lineup's segments, at most one for each channel, and none is left out unless a read fails or the server is stopping.
 
 **Time.** These are about the timetable as it stands. If it's put off later, so are they.
 - The wait ends when the start slot and its grace (PROTOCOL.md) are over, to the millisecond. So no segment plays before the slot that brings it has ended.
-- The wait is over two slots and within `--max-wait`, and the cabin has a whole slot to tune in. Every movie always has the channels to start that often.
+- The wait is over two slots and within `--max-wait`, and the cabin has a whole slot to tune in. Every movie on offer always has the channels to start that often.
 - A delay of up to 100 ms doesn't put the timetable off, and a round of pieces that's so late is still sent before its segments play. No slot is brought forward, or put off without that being counted for the log.
 
 **The buffer**
@@ -78,15 +87,21 @@ These hold for every movie length, joining time and history. They're claimed of 
 - A subscription is only begun for a sender that asked for it from the box's address, with a token that was accepted. The transmitter only sends to live subscribers.
 - A renewal of a live subscription is never refused for lack of room, and no other sender's request changes it.
 
+**Withdrawing**
+- A movie is only withdrawn for a request that names it, from the box's address, with a token that was accepted. Such a request always withdraws it before it's answered, and leaves the other movies on offer. A repeat leaves the station as it was.
+- A withdrawn movie stays withdrawn while the server runs, and no new plan is issued for it.
+- It's only lined up on a channel that one of its earlier plans isn't done with.
+
 ## What's only tested, or checked at run time
 - The proofs stop at the ticket and at the segments that are ready to send. Cutting those into pieces, sending each lineup and its spares in its own slot, sleeping until each round is due and writing the log are tested. src/playback.tests follows plans by the clock against the real server on a simulated network, with slots from 10 ms to 7 s, hold-ups, and channels that move back and forth under hundreds of plans.
 - No proof says that the server keeps up, since it may always put the timetable off. The compiler checks that it makes no blocking call on a file while it serves. That a slow disk or other work on its core stalls no movie is tested, in simulation.
 - The bytes of each datagram are tested against PROTOCOL.md. That a token can't be used from another address is tested, and so is when a token or a lease runs out.
-- That the box's requests get through a flood, and in order, is tested in simulation. slow/flood.stet tries its renewals in a real one. It isn't certain: a flood that's faster than the server can even read still loses some, so the box has to keep trying.
+- That the box's requests to subscribe and unsubscribe get through a flood, and in order, is tested in simulation. slow/flood.stet tries its renewals in a real one. It isn't certain: a flood that's faster than the server can even read still loses some, so the box has to keep trying.
 - That the division gives the least total wait is tested against trying every division of three movies. That each movie gets its share in the end is tested too.
+- After a withdrawal, the listing's numbers, the log's line and how soon the other movies get the channels are tested. So are requests for plans that race with it.
 - A segment is checked against its CRC-32 each time that it's read from disk, and it's proved that none is made ready without passing. The viewer checks it again, rebuilt or not, and it's proved that what it gives out has the size and CRC-32 that the segment's pieces name. If no piece came, it goes by the spares' own, which is only tested. That catches damage, and not tampering. The rest of the viewer is only tested.
 - The spares' bytes are tested against PROTOCOL.md. Rebuilding is tested on every pair of losses and every run for a few small sizes, and on samples up to the largest. src/watch/wiring.tests puts lost, reordered, repeated and wrong datagrams between the real server and viewer, and checks that each segment is written before it has to play. The odds in the table are worked out from the groups.
-- test/run.stet runs the built programs with the most channels, movies and cabins, and the largest segment. It also has spares on the most channels, the largest segment and 32 channels of the default size. That the last of these logs no delay was seen by hand.
+- test/run.stet runs the built programs with the most channels, movies and cabins, and the largest segment, and withdraws 1,023 movies while another plays. It also has spares on the most channels, the largest segment and 32 channels of the default size. That the last of these logs no delay was seen by hand.
 
 slow/flood.stet takes over two minutes, so the gate doesn't run it. Build the server and the viewer as above, and then:
 
