@@ -1,0 +1,37 @@
+# Reviews
+
+## 2027-01-07, at 9649dce
+All of this was tried on the built server and `watch`, on loopback.
+
+### Bugs, worst first
+**1. `watch` loses segments of a full-length movie on a network that loses nothing.**
+- Input: a movie of 3,600,000,000 random bytes, alone in its folder, and `--slot 100ms --repair 16`. Run `watch TITLE > seen` 95 seconds after the server is listening, so that the plan starts in slot 960. The first loss is reported within five minutes.
+- Right answer: the whole movie, and exit code 0. Rule 1 and SPEC.md promise every segment if no packet is lost on the way.
+- What it did: it lost 55 segments, left them out of the file and exited with 1. They came in runs, the first being 1920 to 1931, about one run in every 970 segments. In a shorter trial without `--repair`, writing to /dev/null, the system dropped 3,631 datagrams at `watch`'s own socket just as the plan's first leg ended, and none before.
+- It happens with the default options too. With four such two-hour movies, two viewers had plans that started in slot 2160, with legs of 240, 1,920 and 5,040 segments. One wrote to a file and one to `wc -c`. When the second leg ended, their sockets had dropped 15,826 and 9,938 datagrams, and neither got past segment 4079. I stopped them two minutes later, before the loss was due to be reported. Viewers who started in slots 480 and 960, piped to `wc -c`, had no drops as their first legs ended.
+
+**2. With short slots, `watch` throws away a segment that arrives in time.**
+- Input: a movie of 179,200 bytes, and `--slot 10ms --segment-bytes 2800`. A relay passes every datagram on, but holds the second piece of segment 0 for 30 ms. It still arrives 74 ms before the ticket has that segment play.
+- Right answer: the whole movie, and exit code 0. Nothing was lost (rule 1), and PROTOCOL.md says that "a piece can be 100 ms late and still be in time".
+- What it did: it said `segment 0 was lost`, left it out and exited with 1. So it did with 20 ms slots and a delay of 50 ms, with 40 ms slots and 90 ms, and with `--repair 16` when the segment's pieces and spares were all held. Slots of 100 ms and 1 s survived a delay of 90 ms.
+
+**3. `watch --withdraw a --withdraw b` reports success, and leaves `a` on offer.**
+- Input: that command, against the ticket's three movies.
+- Right answer: both are withdrawn, or it exits with 2, as `--withdraw a b` does. Silence and exit code 0 are how the operator is told that a movie is withdrawn (rule 10).
+- What it did: it printed nothing and exited with 0. Only `b` was withdrawn, and `a` was still listed with 3 channels.
+
+**4. With long slots, the channels aren't divided each minute.**
+- Input: the ticket's three movies, with `--channels 8 --segment-bytes 1000 --slot 1m --max-wait 2h`. After each division, 50 cabins ask for another movie.
+- Right answer: a new division every minute, as NOTES.md says.
+- What it did: the listing changed at 60, 180, 240, 300, 360, 480 and 600 seconds, so three minutes in ten were missed. With `--slot 50s` it changed only every 100 seconds.
+
+### Known gaps, for the owner to decide
+- **A flood can keep the box from withdrawing a movie.** One sender at another address repeated a request for a plan as fast as it could. Of 20 runs of `watch --withdraw`, 2 to 6 succeeded with 20 movies, and none with 1,000. The rest said that the server doesn't answer, and exited with 1. Should a withdrawal go ahead of the cabins' requests, as a renewal does?
+- **A withdrawn movie stays on the air for earlier plans,** which is the open question in NOTES.md. With one plan out, `b` was sent for 53 more slots, and `c` waited as long for its last channel. For a two-hour movie that can be two hours past the end of its license.
+
+### Tried, and found right
+- A separate client, written from PROTOCOL.md, followed 1,133 plans while 12 movies were withdrawn one by one. Every plan brought its movie in time, and no channel carried two segments in a slot.
+- In 300 bursts of requests for plans around a withdrawal, no plan followed the 0x85. A stranger's withdrawal was refused, and 100,000 odd or malformed requests did no harm.
+- Titles with spaces, newlines, accents, Latin-1 bytes or 255 bytes can be watched and withdrawn. One that begins with a dash can be watched, but has to be joined to `--withdraw` with `=`.
+- A FIFO, a linked folder, and links in the folder. A link to itself stops the start with an error, as one that leads out does.
+- A movie that's replaced or cut short while it plays, a hold-up of 3 seconds, a restart, and a player that stalls for 8 seconds.
