@@ -63,37 +63,44 @@ A cabin listens to several channels at once, and may have to buffer about half o
 Begin reading at src/timetable.stet, which has a picture. src/carousel.stet issues plans and moves channels, src/station.stet ties its slots to the clock, src/desk.stet answers requests, src/transmitter.stet sends the segments, and share/repair.stet makes spares and rebuilds from them.
 
 ## What's proved
-These hold for every movie length, joining time and history. They're claimed of the functions that the server calls, most of them in src/station.stet.
+These hold for every movie length, joining time and history. Those about a request begin once the server has read it and picked the code that answers it. Those steps are only tested, and so are sending the reply and telling a good token from a bad one. A flood can drop any request, even a withdrawal.
 
 **Plans and channels**
-- Every movie that hasn't been withdrawn can be asked for. The plan covers all of it, each segment in a slot before the one in which it plays, and the cabin's ticket says just what the plan does.
+- Every movie that hasn't been withdrawn can be asked for. The plan brings all of it, each segment in a slot before the one in which it plays. The cabin's ticket, which is the reply to its request, says just what the plan does.
 - No plan is forgotten. In every slot, each channel is given the segment that any plan expects of it, however the channels have been reassigned since, and even if its movie has been withdrawn.
-- Each slot is lined up once. What's made ready to send is the lineup's segments, at most one for each channel, and none is left out unless a read fails or the server is stopping.
+- No slot is skipped or repeated, and no channel has two segments in one.
+- The segments that are made ready to send are the ones that the channels were given. None is left out, unless the server is stopping or a read fails in that slot. That a failed read silences only its own channel is only tested.
 
-**Time.** These are about the timetable as it stands. If it's put off later, so are they.
-- The wait ends when the start slot and its grace (PROTOCOL.md) are over, to the millisecond. So no segment plays before the slot that brings it has ended.
-- The wait is over two slots and within `--max-wait`, and the cabin has a whole slot to tune in. Every movie on offer always has the channels to start that often.
-- A delay of up to 100 ms doesn't put the timetable off, and a round of pieces that's so late is still sent before its segments play. No slot is brought forward, or put off without that being counted for the log.
+**Time.** If the server falls behind and puts the timetable off, all of these times move with it.
+- The wait ends when the plan's first slot and its grace (PROTOCOL.md) are over, to the millisecond. So no segment is due to play before the slot that brings it has ended.
+- The wait is longer than two slots and no longer than `--max-wait`, and the cabin has a whole slot to tune in. Every movie on offer always has the channels to start that often.
+- A delay of up to 100 ms in the server doesn't put the timetable off, and pieces that are so late are still sent before their segments play.
+- No slot is brought forward, and any time by which one is put off is counted for the log.
 
 **The buffer**
-- In no slot do the segments that a cabin holds, with all their spares, add up to more bytes than it was told, even if its ticket took 100 ms longer than the pieces to reach it. That no piece is sent before its slot is only tested.
+- The buffer that a cabin is told is enough for the segments that it holds in any slot, with all their spares. That's so even if its ticket took 100 ms longer than the pieces to reach it. That no piece is sent before its slot is only tested, and so is that the buffer isn't needlessly large.
 
 **Repair**
-- A segment's datagrams are dealt to groups. For every segment size and every `--repair` above 0, neither two losses nor a run within the limit takes more from a group than it has spares. That a group's spares then give back its pieces is only tested.
+- With `--repair N` above 0, a segment of any size has enough spares for any two lost datagrams, or one run of up to N (or of as many as it has pieces, if that is fewer). That the spares then give back the lost pieces is only tested.
 - Each segment that's made ready to send has just as many bytes of spares as the buffer allows for, and has none with `--repair 0`.
-- The viewer's receiver gives out each segment once, in order. A spare changes neither the pieces that it holds nor its count of slots, and one from another run changes nothing. A segment whose pieces are all there isn't rebuilt, and one that lacks some isn't given up until it's overdue.
+
+**The viewer.** These are about the part of `watch` that puts segments together.
+- It goes through the segments in order, and either hands each one over once or calls it lost.
+- A spare never changes the pieces that have come, or the count of slots that have gone by. A spare from another run changes nothing. A segment whose pieces are all there isn't rebuilt.
+- It isn't proved that `watch` shows a segment whose pieces were all delivered in time. It waits for missing pieces until its own deadline, but that deadline is only tested, and so is keeping up with the stream. REVIEWS.md has a bug in each.
 
 **Subscriptions**
-- A subscription is only begun for a sender that asked for it from the box's address, with a token that was accepted. The transmitter only sends to live subscribers.
+- A subscription is only begun for a sender that asked for it from the box's address, with a token that was accepted. Pieces and spares are only sent to live subscribers.
 - A renewal of a live subscription is never refused for lack of room, and no other sender's request changes it.
 
 **Withdrawing**
-- A movie is only withdrawn for a request that names it, from the box's address, with a token that was accepted. Such a request always withdraws it before it's answered, and leaves the other movies on offer. A repeat leaves the station as it was.
+- A movie is only withdrawn for a request that names it, from the box's address, with a token that was accepted.
+- The box can withdraw any movie, and is only told so once that has been done. The other movies stay on offer, and withdrawing it again changes nothing.
 - A withdrawn movie stays withdrawn while the server runs, and no new plan is issued for it.
-- It's only lined up on a channel that one of its earlier plans isn't done with.
+- It stays on a channel only while one of its earlier plans still needs that channel.
 
 ## What's only tested, or checked at run time
-- The proofs stop at the ticket and at the segments that are ready to send. Cutting those into pieces, sending each lineup and its spares in its own slot, sleeping until each round is due and writing the log are tested. src/playback.tests follows plans by the clock against the real server on a simulated network, with slots from 10 ms to 7 s, hold-ups, and channels that move back and forth under hundreds of plans.
+- The proofs stop at the ticket and at the segments that are ready to send. Cutting those into pieces, sending them and their spares in the right slot, sleeping until each round is due and writing the log are tested. src/playback.tests follows plans by the clock against the real server on a simulated network, with slots from 10 ms to 7 s, hold-ups, and channels that move back and forth under hundreds of plans.
 - No proof says that the server keeps up, since it may always put the timetable off. The compiler checks that it makes no blocking call on a file while it serves. That a slow disk or other work on its core stalls no movie is tested, in simulation.
 - The bytes of each datagram are tested against PROTOCOL.md. That a token can't be used from another address is tested, and so is when a token or a lease runs out.
 - That the box's requests to subscribe and unsubscribe get through a flood, and in order, is tested in simulation. slow/flood.stet tries its renewals in a real one. It isn't certain: a flood that's faster than the server can even read still loses some, so the box has to keep trying.
