@@ -110,6 +110,7 @@ These hold for every movie length, joining time and history. Those about a reque
 - The spares' bytes are tested against PROTOCOL.md. Rebuilding is tested on every pair of losses and every run for a few small sizes, and on samples up to the largest. src/watch/wiring.tests puts lost, reordered, repeated and wrong datagrams between the real server and viewer, and checks that each segment is written before it has to play. The odds in the table are worked out from the groups.
 - test/run.stet runs the built programs with the most channels, movies and cabins, and the largest segment, and withdraws 1,023 movies while another plays. It also has spares on the most channels, the largest segment and 32 channels of the default size. That the last of these logs no delay was seen by hand.
 
-slow/flood.stet takes over two minutes, so the gate doesn't run it. Build the server and the viewer as above, and then:
+slow/flood.stet takes over two minutes and slow/feature.stet about thirteen, so the gate runs neither. Build the server and the viewer as above, and then:
 
     stet build slow/flood.stet -o tmp/flood-test && tmp/flood-test
+    stet build slow/feature.stet -o tmp/feature-test && tmp/feature-test

@@ -167,6 +167,34 @@ test "whatever is damaged, a viewer shows just the rest, and ends" (
   expect_to_lose(damaged, "--slot {slot_seconds}s --channels {channels} --max-wait 20m")
 }
 
+// Work takes no time in a scene, so this sleeps for half a slot in place of checking and handing
+// over each segment. A simulated socket holds 256 datagrams, which is about 26 slots.
+fn expect_to_keep_up(segment_count: Size, joins_after: Duration) {
+  movie = titanic.bytes[..segment_count * 50]
+  scenarios.run(
+    server.main,
+    settings: "--listen 0.0.0.0:8090 --movies movies --slot 100ms --segment-bytes 50".words()
+      .list(),
+    files: [("movies/titanic", movie)],
+    () => {
+      wait(joins_after)
+      var box = line.connect("127.0.0.1", 8090), shown = List<u8>(), repaired_count = 0
+      :subscribed(lease) = box.ask(:subscribe) else panic("not subscribed")
+      :plan(ticket) = box.ask(:plan(1, "titanic")) else panic("no plan")
+      lost_count = listen(edit box, lease, ticket, edit repaired_count, bytes => {
+        _ = tasks.sleep(50ms)
+        shown.append(bytes)
+      })
+
+      expect lost_count == 0 and shown == movie
+    },
+  )
+}
+
+test "a viewer goes on listening while it hands over a leg that has been waiting" {
+  expect_to_keep_up(1024, joins_after: 12500ms)
+}
+
 fn noise(seed: u64) -> List<u8> {
   var rng = random.new(seed)
   List.filled_by(64_000, _ => u8(rng.below(256)))
