@@ -195,6 +195,16 @@ test "a viewer goes on listening while it hands over a leg that has been waiting
   expect_to_keep_up(1024, joins_after: 12500ms)
 }
 
+type MovieLength = Int where 256 <= it <= 1200
+type JoiningSlot = Int where 0 <= it < 1536
+
+test "a viewer keeps up, whichever long movie it watches and whenever it joins" (
+  segment_count: MovieLength,
+  slot: JoiningSlot,
+) {
+  expect_to_keep_up(segment_count, joins_after: 100ms * slot)
+}
+
 fn noise(seed: u64) -> List<u8> {
   var rng = random.new(seed)
   List.filled_by(64_000, _ => u8(rng.below(256)))
