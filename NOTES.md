@@ -15,6 +15,7 @@
 9. A wrong spare never spoils a segment whose own pieces all arrive in time.
 10. Once the box is told that a movie is withdrawn, no cabin is given a new plan for it.
 11. Only the box can withdraw a movie.
+12. If nothing is lost, and no piece or plan is over 100 ms late, `watch` gives me the whole movie, however long it is and whatever the slot's length.
 
 ## Other rules
 - SPEC.md's "short wait" is `--max-wait`.

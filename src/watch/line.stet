@@ -12,6 +12,9 @@ const reply_timeout = 1s
 // pieces.
 const receive_buffer_bytes = 4 << 20
 
+// The socket's buffer can't hold this many datagrams, however small they are.
+const max_backlog = 1 << 14
+
 pub type Line { socket: net.Socket, token: u64 = 0, last_id: u32 = 0 }
 
 pub fn connect(host: Host, port: net.Port) -> Line {
@@ -72,6 +75,21 @@ pub fn Line.receive(self, deadline: MonotonicTime) -> List<u8>? {
   }
 
   none
+}
+
+// Returns all that has arrived already, without waiting for more.
+pub fn Line.take_backlog(self) -> List<List<u8>> {
+  var backlog = List<List<u8>>()
+  for _ in 0..max_backlog {
+    var bytes = List<u8>()
+    match Udp.receive_now(@socket, edit bytes, wire.max_datagram_size) {
+      :ok(_, _) => backlog.push(bytes)
+      :refused => {}
+      :empty | :closed => break
+    }
+  }
+
+  backlog
 }
 
 pub fn Line.use_token(edit self, token: u64) { @token = token }

@@ -3,6 +3,7 @@
 //
 // A distribution box and one cabin in a single program, for trying out the server.
 import cli
+import cores
 import error
 import io
 import queue { Queue }
@@ -24,17 +25,13 @@ Options is cli.Cli { withdraw as "--withdraw TITLE", title as "TITLE" }
 
 fn main() {
   options = cli.read<Options>("watch")
+  if options.title is some(title) { return watch(options.server, options.cabin, title) }
   var line = line.connect(options.server.host, options.server.port)
-  if options.withdraw is some(unwanted) { return withdraw(edit line, unwanted) }
-  title = options.title else return list_movies(edit line)
-
-  :subscribed(lease) = line.ask(:subscribe) else fail wrong_answer()
-  watch(edit line, lease, options.cabin, title) catch e {
-    line.send(:unsubscribe)
-    fail e
+  if options.withdraw is some(unwanted) {
+    withdraw(edit line, unwanted)
+  } else {
+    list_movies(edit line)
   }
-
-  line.send(:unsubscribe)
 }
 
 fn wrong_answer() -> error.Error { error.other("the server's answer doesn't fit the question") }
@@ -73,45 +70,62 @@ fn movies_on_offer(edit line: Line) -> List<Listing> {
   }
 }
 
-fn watch(edit line: Line, lease: Lease, cabin: u16, title: Str) {
+// The segments that are waiting for the player.
+locked port Screen = Queue<List<u8>> { handle }
+
+fn screen(take request: queue.Request<List<u8>>) -> queue.Response<List<u8>> {
+  Screen.handle(request)
+}
+
+// Writes the movie to standard output.
+fn watch(server: settings.Peer, cabin: u16, title: Str) {
+  // The queue keeps a slow player from holding up the listening. Writing to a file blocks a whole
+  // core, so that's done on core 1, while this one listens.
+  with Screen = Queue.new<List<u8>>(tasks.unlimited) {
+    (_, lost_count) = tasks.all(
+      () => cores.each(2, core => if core == 1 { write_segments() }),
+      () => {
+        count = tune_in(server, cabin, title)
+        queue.close(screen)
+        count
+      },
+    )
+    if lost_count > 0 { fail error.other("segments lost: {lost_count}") }
+  }
+}
+
+fn write_segments() {
+  while queue.pop(screen) is :ok(bytes) { io.write_stdout(bytes) }
+}
+
+// Subscribes for as long as it takes to get the movie, and returns how many segments were lost.
+fn tune_in(server: settings.Peer, cabin: u16, title: Str) -> Size {
+  var line = line.connect(server.host, server.port), repaired_count = 0
+  :subscribed(lease) = line.ask(:subscribe) else fail wrong_answer()
+  lost_count = {
+    ticket = ask_for_plan(edit line, cabin, title)
+    listen(edit line, lease, ticket, edit repaired_count, bytes => { _ = queue.put(screen, bytes) })
+  } catch e {
+    sign_off(edit line, repaired_count)
+    fail e
+  }
+
+  sign_off(edit line, repaired_count)
+  lost_count
+}
+
+fn ask_for_plan(edit line: Line, cabin: u16, title: Str) -> Ticket {
   :plan(ticket) = line.ask(:plan(cabin, title)) else fail wrong_answer()
   Log.line(
     "starts in {Duration.from_ms(ticket.wait_ms)}, and needs a buffer of {ticket.buffer_bytes} bytes"
   )
-
-  var repaired_count = 0
-  lost_count = play(edit line, lease, ticket, edit repaired_count) catch e {
-    report_repairs(repaired_count)
-    fail e
-  }
-
-  report_repairs(repaired_count)
-  if lost_count > 0 { fail error.other("segments lost: {lost_count}") }
+  ticket
 }
 
-fn report_repairs(count: Int) {
-  if count > 0 { Log.line("segments repaired: {count}") }
-}
-
-// Writes the movie to standard output, and returns how many segments were lost.
-fn play(edit line: Line, lease: Lease, ticket: Ticket, edit repaired_count: Int) -> Size {
-  // The queue keeps a slow player from holding up the listening.
-  Queue.new<List<u8>>(tasks.unlimited).with_handle(screen => {
-    (lost_count, _) = tasks.all(
-      () => {
-        count = listen(edit line, lease, ticket, edit repaired_count, bytes => {
-          _ = queue.put(screen, bytes)
-        })
-
-        queue.close(screen)
-        count
-      },
-      () => {
-        while queue.pop(screen) is :ok(bytes) { io.write_stdout(bytes) }
-      },
-    )
-    lost_count
-  })
+// If the player has gone, this task has been canceled.
+fn sign_off(edit line: Line, repaired_count: Int) {
+  if repaired_count > 0 { Log.line("segments repaired: {repaired_count}") }
+  as_cleanup(() => line.send(:unsubscribe))
 }
 
 // Shows each segment in order, and returns how many were lost.
@@ -126,9 +140,30 @@ fn listen(
   var now = Clock.monotonic(), renewed_at = now, renews_at = renewed_at + duration / 3
   var receiver = receiver.new(ticket, now), lost_count = 0
   while not receiver.is_done() and not tasks.is_canceled() {
-    received = line.receive(min(receiver.wakes_at(now) else renews_at, renews_at))
+    // When a leg ends, thousands of segments may be ready at once. The socket would overflow long
+    // before they were all shown, so it's emptied after each one.
+    datagrams: List<List<u8>> = if receiver.next_outcome(now) is some(outcome) {
+      match outcome {
+        :whole(bytes) => show(bytes)
+        :rebuilt(bytes) => {
+          show(bytes)
+          repaired_count += 1
+        }
+        :lost(segment) => {
+          Log.line("segment {segment} was lost")
+          lost_count += 1
+        }
+      }
+
+      line.take_backlog()
+    } else if line.receive(min(receiver.wakes_at(now) else renews_at, renews_at)) is some(one) {
+      [one]
+    } else {
+      []
+    }
+
     now = Clock.monotonic()
-    if received is some(datagram) {
+    for datagram in datagrams {
       match wire.decode_reply(datagram)?.answer {
         some(:token(token)) => line.use_token(token)
         some(:subscribed(renewed)) => {
@@ -142,24 +177,12 @@ fn listen(
           receiver.accept_spare(spare)
         }
       }
-    } else if now >= renews_at {
+    }
+
+    if now >= renews_at {
       if now > renewed_at + duration { fail error.other("the server has gone") }
       line.send(:subscribe)
       renews_at = now + 1s
-    }
-
-    while receiver.next_outcome(now) is some(outcome) {
-      match outcome {
-        :whole(bytes) => show(bytes)
-        :rebuilt(bytes) => {
-          show(bytes)
-          repaired_count += 1
-        }
-        :lost(segment) => {
-          Log.line("segment {segment} was lost")
-          lost_count += 1
-        }
-      }
     }
   }
 

@@ -83,6 +83,17 @@ test "a viewer is told when the server goes away or restarts" {
   })
 }
 
+test "a viewer whose player has gone ends, and frees its place" {
+  with_server(() => {
+    for _ in 0..5 {
+      viewer = main_host()
+        .start_command("--server 127.0.0.1:8090 titanic", program: "watch", has_piped_output: true)
+      viewer.close_output()
+      expect viewer.wait_for_exit(5s) == 1 and viewer.stderr().contains("starts in")
+    }
+  })
+}
+
 test "an unknown title is refused" {
   with_server(() => {
     viewer = start_watching("speed")
