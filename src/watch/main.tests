@@ -289,6 +289,25 @@ test "a withdrawal that's refused says why, and one without exactly one title is
   })
 }
 
+test "a second --withdraw is refused, and nothing is withdrawn" {
+  with_abc(() => {
+    for arguments in [
+      "--withdraw a --withdraw b",
+      "--withdraw=a --withdraw=b",
+      "--withdraw a --withdraw a",
+    ] {
+      refused = run_watch(arguments)
+      expect refused.exit_code == 2 and refused.stderr.contains("--withdraw only once")
+    }
+
+    expect run_watch().stdout == first_listing
+    expect run_watch("--withdraw b") == CommandResult {}
+    expect listed_titles() == ["a", "c"]
+  })
+}
+
+fn listed_titles() -> List<Text> { run_watch().stdout.lines().map(one => "{one.cut(':').0}") }
+
 test "with no movies left, nothing is listed until the server restarts" {
   with_abc(() => {
     for title in ["a", "b", "c"] { expect run_watch("--withdraw {title}") == CommandResult {} }
