@@ -308,6 +308,32 @@ test "a second --withdraw is refused, and nothing is withdrawn" {
 
 fn listed_titles() -> List<Text> { run_watch().stdout.lines().map(one => "{one.cut(':').0}") }
 
+type Title = a | b | c | unknown
+type Spelling = apart | joined | bare
+type Naming = List<(Spelling, Title)> where it.size <= 3
+
+test "however movies are named to withdraw, either they all are and it exits with 0, or none is" (
+  first: Title,
+  others: Naming,
+  is_first_last: Bool,
+) {
+  var words = others.map(((spelling, title)) => match spelling {
+    :apart => "--withdraw {title.name}"
+    :joined => "--withdraw={title.name}"
+    :bare => "{title.name}"
+  })
+
+  words.insert(if is_first_last { words.size } else { 0 }, "--withdraw {first.name}")
+  named = others.map(other => other.1.name) + [first.name]
+  with_abc(() => {
+    has_succeeded = run_watch(words.join(" ")).exit_code == 0
+    left = listed_titles()
+    for title in ["a", "b", "c"] {
+      expect left.has(title) == not (has_succeeded and named.has(title))
+    }
+  })
+}
+
 test "with no movies left, nothing is listed until the server restarts" {
   with_abc(() => {
     for title in ["a", "b", "c"] { expect run_watch("--withdraw {title}") == CommandResult {} }
