@@ -33,7 +33,7 @@ When a movie's license ends, run this from the box's address:
 
     tmp/watch --server 127.0.0.1:9000 --withdraw static
 
-The movie leaves the listing at once, no cabin gets a new plan for it, and its channels go to the other movies. **A cabin that already has a plan still sees the movie to its end,** and the channels that it needs carry the movie until then. That can take the movie's length plus its wait, so withdraw it that much earlier if it has to be off the air by a set time.
+It takes one movie at a time, and exit code 0 means that it's done. The movie leaves the listing at once, no cabin gets a new plan for it, and its channels go to the other movies. **A cabin that already has a plan still sees the movie to its end,** and the channels that it needs carry the movie until then. That can take the movie's length plus its wait, so withdraw it that much earlier if it has to be off the air by a set time.
 
 The file isn't touched, and a restart brings the movie back. To keep it away, take the file out of the folder too.
 

@@ -25,6 +25,12 @@ Options is cli.Cli { withdraw as "--withdraw TITLE", title as "TITLE" }
 
 fn main() {
   options = cli.read<Options>("watch")
+  if options.withdraw is not none
+      and Env.args().count(word => word.cut('=').0 == "--withdraw") > 1 {
+    // The parser has kept only the last.
+    fail cli.invalid("watch", "give --withdraw only once")
+  }
+
   if options.title is some(title) { return watch(options.server, options.cabin, title) }
   var line = line.connect(options.server.host, options.server.port)
   if options.withdraw is some(unwanted) {
