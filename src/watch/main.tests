@@ -225,6 +225,49 @@ const a = noise(1)
 const b = noise(2)
 const c = noise(3)
 
+fn with_one_movie(movie: [u8], options: Str, scenario: fn()) {
+  scenarios.run(
+    server.main,
+    settings: "--listen 0.0.0.0:8090 --movies movies --box {box_address} {options}".words().list(),
+    files: [("movies/titanic", movie)],
+    other_programs: _ => main(),
+    scenario,
+  )
+}
+
+fn expect_to_outlast(movie: [u8], options: Str, begins: Duration, lasts: Duration) {
+  with_one_movie(movie, options, () => {
+    viewer = start_on_box()
+    wait(begins)
+    main_host().pause(lasts)
+    expect viewer.wait_for_exit(30m) == 0 and viewer.stdout_bytes() == movie
+    expect not viewer.stderr().contains("lost")
+  })
+}
+
+fn expect_to_report_death(movie: [u8], options: Str, after: Duration) {
+  with_one_movie(movie, options, () => {
+    viewer = start_on_box()
+    wait(after)
+    kill()
+    exit_code = viewer.wait_for_exit(1m)
+
+    // It may have had the whole movie by then.
+    if viewer.stdout_bytes() == movie { return }
+    expect exit_code == 1 and viewer.stderr().contains("the server has gone")
+    expect movie.starts_with(viewer.stdout_bytes())
+  })
+}
+
+test "a hold-up that begins just before a renewal only delays the movie" {
+  (begins, lasts) = each((9s, 22s), (5s, 28s), (9s, 28s), (19s, 25s))
+  expect_to_outlast(a, "--segment-bytes 1000", begins, lasts)
+}
+
+test "a server that's killed is reported within a minute, and the output is the movie's start" {
+  expect_to_report_death(a, "--segment-bytes 1000", after: 9s)
+}
+
 fn with_abc(scenario: fn()) {
   scenarios.run(
     server.main,
