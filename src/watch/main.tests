@@ -268,6 +268,40 @@ test "a server that's killed is reported within a minute, and the output is the 
   expect_to_report_death(a, "--segment-bytes 1000", after: 9s)
 }
 
+// A movie of 16 segments, and a time while it's being watched. Generated numbers lean toward small
+// ones, so the slot's length is drawn from a list.
+data Sitting { slot: SlotChoice, pieces: FewPieces, percent: Percent }
+
+type SlotChoice = Int where 0 <= it < slots.size
+type FewPieces = Int where 1 <= it <= 2
+type Percent = Int where 0 <= it <= 100
+
+const slots = [1s, 10ms, 1m, 25s, 7s, 100ms]
+
+fn Sitting.movie(self) -> [u8] { a[..16 * 1400 * @pieces] }
+
+fn Sitting.options(self) -> Text {
+  "--slot {slots[@slot]} --segment-bytes {1400 * @pieces} --channels 3"
+}
+
+// The viewer has its plan within the first 50 ms.
+fn Sitting.time(self) -> Duration { 50ms + slots[@slot] * @percent / 10 }
+
+type ShortBy = Int where 1 <= it < 30_000
+
+test "a hold-up of under 30 seconds only delays the movie, whenever it begins" (
+  sitting: Sitting,
+  short_by_ms: ShortBy,
+) {
+  expect_to_outlast(sitting.movie(), sitting.options(), sitting.time(), 30s - 1ms * short_by_ms)
+}
+
+test "whenever the server dies, the viewer says so within a minute, and skips nothing" (
+  sitting: Sitting,
+) {
+  expect_to_report_death(sitting.movie(), sitting.options(), sitting.time())
+}
+
 fn with_abc(scenario: fn()) {
   scenarios.run(
     server.main,
