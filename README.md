@@ -28,6 +28,8 @@ Each file in the folder is a movie, and its name is its title. This one lasts te
 
 If the machine has several addresses, give `--listen` the one that the box calls (NOTES.md says why). PROTOCOL.md has all that you need to write a box or a cabin.
 
+If the server is held up for under 30 seconds, `watch` waits for it, and the movie is only late. It renews its subscription every 10 seconds, and once a renewal has gone unanswered for 35, it says `the server has gone` and exits with 1. So that's at most 45 seconds after the server went.
+
 ## Withdrawing a movie
 When a movie's license ends, run this from the box's address:
 

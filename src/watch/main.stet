@@ -134,6 +134,11 @@ fn sign_off(edit line: Line, repaired_count: Int) {
   as_cleanup(() => line.send(:unsubscribe))
 }
 
+// A renewal is repeated this often until it's answered. The tries outlast a hold-up of 30 seconds,
+// with a few left over for a new token or a lost datagram.
+const retry_interval = 1s
+const max_renewal_tries = 35
+
 // Shows each segment in order, and returns how many were lost.
 fn listen(
   edit line: Line,
@@ -142,8 +147,8 @@ fn listen(
   edit repaired_count: Int,
   show: fn(take List<u8>),
 ) -> Size {
-  duration = Duration.from_ms(lease.duration_ms)
-  var now = Clock.monotonic(), renewed_at = now, renews_at = renewed_at + duration / 3
+  renewal_interval = Duration.from_ms(lease.duration_ms) / 3
+  var now = Clock.monotonic(), renews_at = now + renewal_interval, unanswered_count = 0
   var receiver = receiver.new(ticket, now), lost_count = 0
   while not receiver.is_done() and not tasks.is_canceled() {
     // When a leg ends, thousands of segments may be ready at once. The socket would overflow long
@@ -174,8 +179,8 @@ fn listen(
         some(:token(token)) => line.use_token(token)
         some(:subscribed(renewed)) => {
           if renewed.run != ticket.run { fail error.other("the server has restarted") }
-          renewed_at = now
-          renews_at = renewed_at + duration / 3
+          renews_at = now + renewal_interval
+          unanswered_count = 0
         }
         else => if wire.decode_piece(datagram) is some(piece) {
           receiver.accept(piece, now)
@@ -186,9 +191,11 @@ fn listen(
     }
 
     if now >= renews_at {
-      if now > renewed_at + duration { fail error.other("the server has gone") }
+      if unanswered_count == max_renewal_tries { fail error.other("the server has gone") }
+      if unanswered_count > 0 { receiver.wait_longer(retry_interval) }
       line.send(:subscribe)
-      renews_at = now + 1s
+      renews_at = now + retry_interval
+      unanswered_count += 1
     }
   }
 

@@ -266,6 +266,9 @@ test "a hold-up that begins just before a renewal only delays the movie" {
 
 test "a server that's killed is reported within a minute, and the output is the movie's start" {
   expect_to_report_death(a, "--segment-bytes 1000", after: 9s)
+
+  // Here the rest of the movie is long overdue before the renewals run out.
+  expect_to_report_death(a, "--segment-bytes 1000 --slot 100ms", after: 1s)
 }
 
 // A movie of 16 segments, and a time while it's being watched. Generated numbers lean toward small

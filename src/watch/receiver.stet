@@ -14,7 +14,8 @@ const patience = 30s
 const last_call = 50ms
 
 // `latest_slot` was on the air at `latest_at`, going by the last piece, or at first by the ticket.
-// Spares have no say in that, or a wrong one could make a segment overdue.
+// Spares have no say in that, or a wrong one could make a segment overdue. `wait_longer` puts it
+// off.
 pub type Receiver {
   ticket: Ticket,
   wait_ends: MonotonicTime,
@@ -59,6 +60,9 @@ pub fn Receiver.accept_spare(edit self, spare: Spare) {
   if not @is_awaited(spare.slot, spare.channel, spare.movie, spare.segment) { return }
   @spares.get_or_insert(spare.segment, spares.new()).add(spare)
 }
+
+// The server didn't answer for this long. So it was held up or has gone, and no slot went by.
+pub fn Receiver.wait_longer(edit self, time: Duration) { @latest_at += time }
 
 // The plan calls for that segment there and then, and it's still to be shown.
 fn Receiver.is_awaited(self, slot: u64, channel: u16, movie: u16, segment: u32) -> Bool {
