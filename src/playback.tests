@@ -520,6 +520,20 @@ test "a box that isn't renewing gets 30 seconds of the stream, however long the 
   })
 }
 
+test "a hold-up while the server has nothing to send doesn't use up a lease" {
+  with_server([film("short", 2800)], "--slot 1m", () => {
+    // A slot's two pieces go 27 seconds apart, and the hold-up begins between them. The box doesn't
+    // renew, as if its token had just run out.
+    var box = dial(), pieces = 0
+    pass(52s)
+    expect box.ask(:subscribe) is :subscribed(_)
+    pass(9s)
+    main_host().pause(29s)
+    while box.receive(Clock.monotonic() + 2m) is not none { pieces += 1 }
+    expect pieces == 2
+  })
+}
+
 data Aired { at: MonotonicTime, datagram: List<u8> }
 
 // Subscribes before slot 0, and returns all that comes until the end of that many slots of 1 s.
