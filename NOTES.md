@@ -38,7 +38,7 @@
 - The disk has a whole slot to read the next one. If it takes longer, the server falls behind.
 - A delay of up to 100 ms makes no piece late, whatever the slot's length. PROTOCOL.md's grace sees to that, and counts toward `--max-wait`.
 - If the server falls more than 100 ms behind, for the disk or for any other reason, it puts the whole timetable off by that delay, and logs it. No segment is skipped, but every playing movie, and every wait that was already told, is held up by as much. Cabins aren't told, so a player waits for a late segment. Rules 1, 4 and 8 go by the timetable as it then stands.
-- A subscription lasts 30 seconds unless it's renewed. Time by which the timetable is put off doesn't count.
+- A subscription lasts 30 seconds unless it's renewed. Time by which the timetable is put off doesn't count, and a hold-up in the idle part of a long slot counts for two seconds at most.
 - Requests that come faster than the server can answer are dropped. While a renewal is due or nobody is subscribed, it drops more of the cabins', so as to hear the box. A withdrawal waits in line with the cabins' requests.
 - Floods are for the ship's firewall. One loses some of the box's renewals, and stalls the movies if the channels need over about a quarter of a core.
 - The server may listen on `0.0.0.0` or `::`. If the box then calls one of several addresses, datagrams from over 16,384 other senders can change the address that the pieces come from. A box with a connected socket loses them until its next renewal. Listening on the exact address avoids that.

@@ -196,6 +196,8 @@ pub fn Station.until_next_slot(edit self, now: MonotonicTime) -> Duration {
   @pace.until_next_slot(now)
 }
 
+pub fn Station.check_in(edit self, now: MonotonicTime) { @pace.check_in(now) }
+
 fn Station.divide_channels(edit self, now: MonotonicTime) {
   viewers = @popularity.viewers(@shares.size, now)
   @shares = shares.divide(@carousel.timetables, @least_shares, viewers, @settings.channel_count)
