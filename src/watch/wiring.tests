@@ -27,12 +27,14 @@ fn identify(datagram: [u8]) -> Passing? {
 // - `reverses`: each slot's datagrams are held until it's nearly over, and then come backward,
 //   twice.
 // - `lasts`: after this long, nothing gets through.
+// - `plan_delay`: how much longer than the pieces the plan takes.
 data Wiring {
   lost: List<(Int, Int)> = [],
   drops_spares: Bool = false,
   spoils: Int? = none,
   reverses: Bool = false,
   lasts: Duration = 1h,
+  plan_delay: Duration = 0s,
 }
 
 fn Wiring.pass(self, passing: Passing) -> List<u8>? {
@@ -68,13 +70,16 @@ fn Relay.carry_requests(self) {
 // Returns `shown_in_time`, once the viewer has ended.
 fn Relay.carry_channels(self, process: HostProcess) -> List<Size> {
   var deadlines = List<MonotonicTime>(), shown_in_time = List<Size>(), held = List<List<u8>>()
+  var delayed = List<Delayed>()
   cut_at = Clock.monotonic() + @wiring.lasts
   loop {
+    @send_due(edit delayed)
     if deadlines.get(shown_in_time.size) is some(due) and Clock.monotonic() >= due {
       shown_in_time.push(process.stdout_bytes().size)
     }
 
-    (datagram, _) = receive(@far, 5ms) else {
+    limit = delayed.map(one => one.due - Clock.monotonic()).min() else 5ms
+    (datagram, _) = receive(@far, min(limit, 5ms)) else {
       if process.exit_code() is not none { return shown_in_time }
       @send_backward(replace(edit held, []))
       continue
@@ -92,10 +97,24 @@ fn Relay.carry_channels(self, process: HostProcess) -> List<Size> {
       deadlines = List.filled_by(ticket.legs.sum(leg => Int(leg.segment_count)), segment => {
         Clock.monotonic() + Duration.from_ms(ticket.wait_ms + segment * ticket.slot_ms - 10)
       })
+
+      delayed.push(Delayed { due: Clock.monotonic() + @wiring.plan_delay, datagram })
+      continue
     }
 
     _ = Udp.reply(@near, @cabin, datagram)
   }
+}
+
+data Delayed { due: MonotonicTime, datagram: List<u8> }
+
+fn Relay.send_due(self, edit delayed: List<Delayed>) {
+  now = Clock.monotonic()
+  for one in delayed {
+    if one.due <= now { _ = Udp.reply(@near, @cabin, one.datagram) }
+  }
+
+  delayed.retain(one => one.due > now)
 }
 
 // A simulated socket holds 256 datagrams, so this pauses to let the viewer read them.
@@ -245,4 +264,21 @@ test "whatever is lost within the limits, each segment is shown before it has to
 
   options = "--repair {strength} --segment-bytes {segment_size}"
   watch_through(Wiring { lost }, movie, options).expect_whole(movie, losses.size, segment_size)
+}
+
+// It has 64 segments of two pieces.
+fn short() -> List<u8> { noise(179_200) }
+
+// With slots this short, the simulated disk may put the timetable off, so times aren't checked.
+fn expect_short_to_be_whole(wiring: Wiring, slot: Duration, repair: Int) {
+  viewing = watch_through(wiring, short(), "--slot {slot} --segment-bytes 2800 --repair {repair}")
+  expect not viewing.report.contains("lost")
+  expect viewing.exit_code == 0 and viewing.shown == short()
+}
+
+const slots_and_delays = [(10ms, 30ms), (10ms, 90ms), (20ms, 50ms), (40ms, 90ms)]
+
+test "pieces that overtake the plan aren't lost" {
+  (slot, plan_delay) = each(slots_and_delays)
+  expect_short_to_be_whole(Wiring { plan_delay }, slot, repair: each(0, 16))
 }
