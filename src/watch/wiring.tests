@@ -282,3 +282,15 @@ test "pieces that overtake the plan aren't lost" {
   (slot, plan_delay) = each(slots_and_delays)
   expect_short_to_be_whole(Wiring { plan_delay }, slot, repair: each(0, 16))
 }
+
+type SlotMs = Int where 10 <= it <= 250
+type DelayMs = Int where 0 <= it <= 100
+
+test "a plan that's up to 100 ms late brings the whole movie, whatever the slot's length" (
+  slot_ms: SlotMs,
+  delay_ms: DelayMs,
+  has_spares: Bool,
+) {
+  wiring = Wiring { plan_delay: 1ms * delay_ms }
+  expect_short_to_be_whole(wiring, 1ms * slot_ms, repair: if has_spares { 16 } else { 0 })
+}
