@@ -47,7 +47,7 @@ A subscriber is sent every channel, at the address and port that it subscribed f
 ## Following a plan
 Time is cut into numbered slots, and a movie into segments that each play for one slot. From the start slot on, listen to all the legs at once. A leg's channel carries its first segment in the start slot, and its next one in each slot after that. Once a leg is over, its channel may go to another movie.
 
-Segment 0 plays when the wait is up, and each later segment one slot after the one before it. The wait lasts until the start slot is over. If a slot is shorter than a second, it also has a grace of 100 ms less a tenth of a slot, so that a piece can be 100 ms late and still be in time. The buffer holds the segments that are arriving, waiting or playing, each with the bytes of all its spares. It allows for the grace, and for a plan that takes 100 ms longer than the pieces to reach the cabin.
+Segment 0 plays when the wait is up, and each later segment one slot after the one before it. The wait lasts until the start slot is over. If a slot is shorter than a second, it also has a grace of 100 ms less a tenth of a slot, so that a piece can be 100 ms late and still be in time. The buffer holds the segments that are arriving, waiting or playing, each with the bytes of all its spares. It allows for the grace, and for a plan that takes 100 ms longer than the pieces to reach the cabin. With short slots, the plan's first pieces can then come before it does, so keep what arrives while you wait for it.
 
 If the server is held up for over 100 ms, by its disk or by anything else, it puts the whole timetable off by as much, and doesn't tell the cabins. Nothing is skipped, so a cabin should wait for a late segment. The slot numbers in the pieces show how far the timetable has got.
 

@@ -15,7 +15,13 @@ const receive_buffer_bytes = 4 << 20
 // The socket's buffer can't hold this many datagrams, however small they are.
 const max_backlog = 1 << 14
 
-pub type Line { socket: net.Socket, token: u64 = 0, last_id: u32 = 0 }
+// `set_aside` is what came while it waited for the answer to its last request.
+pub type Line {
+  socket: net.Socket,
+  token: u64 = 0,
+  last_id: u32 = 0,
+  set_aside: List<List<u8>> = [],
+}
 
 pub fn connect(host: Host, port: net.Port) -> Line {
   :ok(socket) = Udp.connect(host, port) else fail error.other("can't reach the server")
@@ -33,7 +39,7 @@ pub fn Line.ask(edit self, question: Question) -> Answer {
   answer
 }
 
-// The answer may be a refusal. Pieces that arrive before it are dropped.
+// The answer may be a refusal. Pieces that overtake it are kept for `take_backlog`.
 pub fn Line.answer_to(edit self, question: Question) -> Answer {
   for _ in 0..max_attempts {
     @send(question)
@@ -47,10 +53,12 @@ pub fn Line.answer_to(edit self, question: Question) -> Answer {
   fail error.other("the server doesn't answer")
 }
 
-fn Line.wait_for_answer(self) -> Answer? {
+fn Line.wait_for_answer(edit self) -> Answer? {
+  @set_aside.clear()
   deadline = Clock.monotonic() + reply_timeout
   while @receive(deadline) is some(datagram) {
     if wire.decode_reply(datagram) is some(reply) and reply.id == @last_id { return reply.answer }
+    @set_aside.push(datagram)
   }
 
   none
@@ -78,8 +86,8 @@ pub fn Line.receive(self, deadline: MonotonicTime) -> List<u8>? {
 }
 
 // Returns all that has arrived already, without waiting for more.
-pub fn Line.take_backlog(self) -> List<List<u8>> {
-  var backlog = List<List<u8>>()
+pub fn Line.take_backlog(edit self) -> List<List<u8>> {
+  var backlog = replace(edit @set_aside, [])
   for _ in 0..max_backlog {
     var bytes = List<u8>()
     match Udp.receive_now(@socket, edit bytes, wire.max_datagram_size) {

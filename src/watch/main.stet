@@ -148,31 +148,12 @@ fn listen(
   show: fn(take List<u8>),
 ) -> Size {
   renewal_interval = Duration.from_ms(lease.duration_ms) / 3
-  var now = Clock.monotonic(), renews_at = now + renewal_interval, unanswered_count = 0
-  var receiver = receiver.new(ticket, now), lost_count = 0
+  var renews_at = Clock.monotonic() + renewal_interval, unanswered_count = 0
+  var receiver = receiver.new(ticket, Clock.monotonic()), lost_count = 0
+
+  // The plan's first pieces may have overtaken it.
+  var datagrams = line.take_backlog()
   while not receiver.is_done() and not tasks.is_canceled() {
-    // When a leg ends, thousands of segments may be ready at once. The socket would overflow long
-    // before they were all shown, so it's emptied after each one.
-    datagrams: List<List<u8>> = if receiver.next_outcome(now) is some(outcome) {
-      match outcome {
-        :whole(bytes) => show(bytes)
-        :rebuilt(bytes) => {
-          show(bytes)
-          repaired_count += 1
-        }
-        :lost(segment) => {
-          Log.line("segment {segment} was lost")
-          lost_count += 1
-        }
-      }
-
-      line.take_backlog()
-    } else if line.receive(min(receiver.wakes_at(now) else renews_at, renews_at)) is some(one) {
-      [one]
-    } else {
-      []
-    }
-
     now = Clock.monotonic()
     for datagram in datagrams {
       match wire.decode_reply(datagram)?.answer {
@@ -196,6 +177,28 @@ fn listen(
       line.send(:subscribe)
       renews_at = now + retry_interval
       unanswered_count += 1
+    }
+
+    // When a leg ends, thousands of segments may be ready at once. The socket would overflow long
+    // before they were all shown, so it's emptied after each one.
+    datagrams = if receiver.next_outcome(now) is some(outcome) {
+      match outcome {
+        :whole(bytes) => show(bytes)
+        :rebuilt(bytes) => {
+          show(bytes)
+          repaired_count += 1
+        }
+        :lost(segment) => {
+          Log.line("segment {segment} was lost")
+          lost_count += 1
+        }
+      }
+
+      line.take_backlog()
+    } else if line.receive(min(receiver.wakes_at(now) else renews_at, renews_at)) is some(one) {
+      [one]
+    } else {
+      []
     }
   }
 
