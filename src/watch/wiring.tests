@@ -28,6 +28,7 @@ fn identify(datagram: [u8]) -> Passing? {
 //   twice.
 // - `lasts`: after this long, nothing gets through.
 // - `plan_delay`: how much longer than the pieces the plan takes.
+// - `late`: the segment, the place and the delay of each datagram that's late, whenever it's sent.
 data Wiring {
   lost: List<(Int, Int)> = [],
   drops_spares: Bool = false,
@@ -35,6 +36,7 @@ data Wiring {
   reverses: Bool = false,
   lasts: Duration = 1h,
   plan_delay: Duration = 0s,
+  late: List<(Int, Int, Duration)> = [],
 }
 
 fn Wiring.pass(self, passing: Passing) -> List<u8>? {
@@ -43,6 +45,10 @@ fn Wiring.pass(self, passing: Passing) -> List<u8>? {
   if @drops_spares { return none }
   if @spoils != passing.segment { return passing.datagram }
   Spare { ..spare, bytes: spare.bytes.map(byte => byte ^ 0x55) }.encode()
+}
+
+fn Wiring.delay(self, passing: Passing) -> Duration {
+  @late.first_where(one => one.0 == passing.segment and one.1 == passing.place)?.2 else 0s
 }
 
 fn run_of(segment: Int, first: Int, count: Size) -> List<(Int, Int)> {
@@ -88,7 +94,12 @@ fn Relay.carry_channels(self, process: HostProcess) -> List<Size> {
     if Clock.monotonic() > cut_at { continue }
     if identify(datagram) is some(passing) {
       passed = @wiring.pass(passing) else continue
-      if @wiring.reverses { held.push(passed) } else { _ = Udp.reply(@near, @cabin, passed) }
+      if @wiring.reverses {
+        held.push(passed)
+      } else {
+        delayed.push(Delayed { due: Clock.monotonic() + @wiring.delay(passing), datagram: passed })
+      }
+
       continue
     }
 
@@ -281,6 +292,23 @@ const slots_and_delays = [(10ms, 30ms), (10ms, 90ms), (20ms, 50ms), (40ms, 90ms)
 test "pieces that overtake the plan aren't lost" {
   (slot, plan_delay) = each(slots_and_delays)
   expect_short_to_be_whole(Wiring { plan_delay }, slot, repair: each(0, 16))
+}
+
+test "a piece that's a little late is waited for" {
+  (slot, delay) = each(slots_and_delays)
+  expect_short_to_be_whole(Wiring { late: [(0, 1, delay)] }, slot, repair: 0)
+}
+
+test "a segment whose pieces and spares are all a little late is waited for" {
+  (slot, delay) = each(slots_and_delays)
+  wiring = Wiring { late: List.filled_by(4, place => (0, place, delay)) }
+  expect_short_to_be_whole(wiring, slot, repair: 16)
+}
+
+test "with short slots, a segment whose piece never comes is still left out and reported" {
+  viewing = watch_through(Wiring { lost: [(5, 1)] }, short(), "--slot 10ms --segment-bytes 2800")
+  expect viewing.exit_code == 1 and viewing.report.contains("segment 5 was lost")
+  expect viewing.shown == short()[..5 * 2800] + short()[6 * 2800..]
 }
 
 type SlotMs = Int where 10 <= it <= 250
