@@ -102,6 +102,13 @@ pub fn Receiver.next_outcome(edit self, now: MonotonicTime) -> Outcome? {
     (old self).has_arrived(next) or (old self).is_overdue(next, now)
   }
 
+  // A segment is sent by the slot that's its own number after the start. The server may send a piece
+  // 100 ms late, and it may be 100 ms late on the way. So it isn't given up until a slot is heard
+  // that began 200 ms after that one ended, or nothing has been for over 30 seconds.
+  claim if result is some(:lost(_)) and not (old self).has_arrived(next) {
+    (@latest_slot - (@ticket.start_slot + next + 1)) * @ticket.slot_ms >= 200 or now - @latest_at > 30s
+  }
+
   if @is_done() { return none }
   segment = @next_segment
   outcome: Outcome = if @has_arrived(segment) {

@@ -322,3 +322,17 @@ test "a plan that's up to 100 ms late brings the whole movie, whatever the slot'
   wiring = Wiring { plan_delay: 1ms * delay_ms }
   expect_short_to_be_whole(wiring, 1ms * slot_ms, repair: if has_spares { 16 } else { 0 })
 }
+
+type Delays = List<DelayMs> where 1 <= it.size <= 9
+
+test "the movie is whole if no piece or plan is over 100 ms late, whatever the slot's length" (
+  slot_ms: SlotMs,
+  plan_delay_ms: DelayMs,
+  delays_ms: Delays,
+  has_spares: Bool,
+) {
+  // The delays are dealt out in turn to each segment's two pieces and two spares.
+  late = List.filled_by(64 * 4, at => (at / 4, at % 4, 1ms * delays_ms[at % delays_ms.size]))
+  wiring = Wiring { plan_delay: 1ms * plan_delay_ms, late }
+  expect_short_to_be_whole(wiring, 1ms * slot_ms, repair: if has_spares { 16 } else { 0 })
+}
