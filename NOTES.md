@@ -47,7 +47,7 @@
 - A plan's buffer has room for each segment's spares for as long as it has room for the segment.
 - `watch` ignores spares that its plan doesn't call for, or that are from another run. It shows a rebuilt segment once, in its place, and at the end says `segments repaired: COUNT` if there were any. Repairs alone leave its exit code 0. It rebuilds as soon as it can, so a segment counts as repaired if its spares overtook a piece.
 - If none of a segment's pieces has come, `watch` waits for them until 50 ms before its ticket has the segment play, and only then goes by the spares alone. It waits as long before another try, once a rebuilt segment has failed its check.
-- A lost piece isn't sent again on request. If its segment is beyond repair, `watch` leaves it out, says so, and exits with 1 at the end. If every channel is silent, it waits 30 seconds longer first, not counting any time in which its renewals go unanswered.
+- A lost piece isn't sent again on request. If its segment is beyond repair, `watch` leaves it out, says so, and exits with 1 at the end. It waits until the slot in which the segment plays is over, and for at least 200 ms after that slot begins, so with short slots a loss also delays the next segments by up to that much. If every channel is silent, it waits 30 seconds longer first, not counting any time in which its renewals go unanswered.
 - `watch --withdraw TITLE` prints nothing and exits with 0. If it's refused or gets no answer, it says why and exits with 1. Without a title, with a second one to watch, or with `--withdraw` more than once, even for the same title, it withdraws nothing, says why and exits with 2.
 - With no movies left, `watch` lists nothing and exits with 0. If one is withdrawn while it's listing them, it starts over, so that none of the others is missed.
 - `watch` doesn't unsubscribe when it's interrupted, so it holds one of the four places until its subscription lapses.

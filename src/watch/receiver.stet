@@ -9,6 +9,10 @@ type Assembly { label: Label, parts: Map<u32, List<u8>> = Map(), filled: Size = 
 // taken to go by unheard after this long.
 const patience = 30s
 
+// The server may send a piece 100 ms late without putting its timetable off, and then the piece may
+// be 100 ms late on the way.
+const max_lateness = 200ms
+
 // A spare can only be checked against what a piece says of its segment. So if no piece has come,
 // the spares wait until this long before the segment plays.
 const last_call = 50ms
@@ -82,8 +86,8 @@ fn Receiver.has_arrived(self, segment: Size) -> Bool {
 
 fn Receiver.slots_since_start(self, slot: u64) -> i128 { i128(slot) - i128(@ticket.start_slot) }
 
-// Returns the next segment once it's whole, or can be rebuilt. It's lost if it's damaged, or if the
-// slot in which it should have played has gone by. Until then, this returns none.
+// Returns the next segment once it's whole, or can be rebuilt. It's lost if it's damaged or
+// overdue. Until then, this returns none.
 pub fn Receiver.next_outcome(edit self, now: MonotonicTime) -> Outcome? {
   // Segments come out once each, in order.
   spec next = old @next_segment
@@ -102,11 +106,11 @@ pub fn Receiver.next_outcome(edit self, now: MonotonicTime) -> Outcome? {
     (old self).has_arrived(next) or (old self).is_overdue(next, now)
   }
 
-  // A segment is sent by the slot that's its own number after the start. The server may send a piece
-  // 100 ms late, and it may be 100 ms late on the way. So it isn't given up until a slot is heard
-  // that began 200 ms after that one ended, or nothing has been for over 30 seconds.
+  // Segment n is sent by the end of slot n after the start. It isn't given up until a slot is heard
+  // that began 200 ms later than that, or nothing has been heard for over 30 seconds.
   claim if result is some(:lost(_)) and not (old self).has_arrived(next) {
-    (@latest_slot - (@ticket.start_slot + next + 1)) * @ticket.slot_ms >= 200 or now - @latest_at > 30s
+    (@latest_slot - (@ticket.start_slot + next + 1)) * @ticket.slot_ms >= 200
+      or now - @latest_at > 30s
   }
 
   if @is_done() { return none }
@@ -150,9 +154,12 @@ pub fn Receiver.wakes_at(self, asked_at: MonotonicTime) -> MonotonicTime? {
   if @spares.has(@next_segment) and due > asked_at { due } else { none }
 }
 
+// A segment is waited for until one more slot has gone by after the last that could bring it, and
+// for at least `max_lateness`. That's by the slots that are heard, since they may be put off.
 fn Receiver.is_overdue(self, segment: Size, now: MonotonicTime) -> Bool {
-  slots_left = segment + 2 - @slots_since_start(@latest_slot)
-  slots_left <= 0 or (now - @latest_at - patience).ms() > slots_left * @ticket.slot_ms
+  slots_left = segment + 1 - @slots_since_start(@latest_slot)
+  ms_left = slots_left * @ticket.slot_ms + max(Int(@ticket.slot_ms), max_lateness.ms())
+  ms_left <= 0 or (now - @latest_at - patience).ms() > ms_left
 }
 
 fn Assembly.checked_bytes(self) -> List<u8>? {

@@ -61,6 +61,16 @@ test "a segment is lost only once the slot in which it plays is over" {
   expect shown(without_first + halves(12, 0, 9, "next")) == "lost-0 upon time "
 }
 
+test "with short slots, a segment is lost only 200 ms after the slot that brings it" {
+  (slot_ms, first_too_late) = each((u32(10), u64(31)), (40, 16), (199, 13), (200, 12))
+  now = Clock.monotonic()
+  var receiver = new(Ticket { ..ticket, slot_ms }, now)
+  receiver.accept(halves(first_too_late - 1, 0, 9, "next")[0], now)
+  expect receiver.next_outcome(now) is none
+  receiver.accept(halves(first_too_late, 0, 9, "next")[0], now)
+  expect receiver.next_outcome(now) == :lost(0)
+}
+
 test "in silence, a segment is lost half a minute after the slot in which it plays" {
   told_at = Clock.monotonic()
   var receiver = new(ticket, told_at)
