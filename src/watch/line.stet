@@ -12,8 +12,12 @@ const reply_timeout = 1s
 // pieces.
 const receive_buffer_bytes = 4 << 20
 
-// The socket's buffer can't hold this many datagrams, however small they are.
+// This is more full pieces than the socket's buffer holds.
 const max_backlog = 1 << 14
+
+// Once `Udp.receive_now` has been given this limit, Linux keeps each of the server's bursts in one
+// block. The socket's buffer then holds over half as much again.
+const burst_bytes = 65_536
 
 // `set_aside` is what came while it waited for the answer to its last request.
 pub type Line {
@@ -90,8 +94,8 @@ pub fn Line.take_backlog(edit self) -> List<List<u8>> {
   var backlog = replace(edit @set_aside, [])
   for _ in 0..max_backlog {
     var bytes = List<u8>()
-    match Udp.receive_now(@socket, edit bytes, wire.max_datagram_size) {
-      :ok(_, _) => backlog.push(bytes)
+    match Udp.receive_now(@socket, edit bytes, burst_bytes) {
+      :ok(size, _) => if size <= wire.max_datagram_size { backlog.push(bytes) }
       :refused => {}
       :empty | :closed => break
     }
