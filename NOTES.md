@@ -1,7 +1,7 @@
 # Notes
 
 ## Open questions
-- **May a withdrawn movie play on for the cabins that already have a plan?** The ticket gives its channels to the other movies, but rule 2 and SPEC.md say that no plan is ever broken, so they win. Each channel that such a plan names goes on carrying the movie until the plan is done with it, which can take the movie's length plus its wait. If a license forbids that, withdraw the movie that much earlier. Cutting those cabins off would take an exception to rule 2.
+None.
 
 ## Rules that must always hold
 1. If no packet is lost, my plan brings me every segment before it has to play, whenever I join.
@@ -22,24 +22,25 @@
 ## Other rules
 - SPEC.md's "short wait" is `--max-wait`.
 - Rules 6 and 9 are about accidents, and not forgers. The check is a segment's CRC-32, which a forger can make a piece or a spare fit.
-- A plan doesn't outlive a restart. Every plan, piece and spare names its run of the server, so a cabin can tell, and ask again.
+- A plan doesn't outlive a restart. Every plan, piece and spare names its run of the server, so a cabin can tell, and ask again. `watch` says so and exits with 1, and needn't hand over what its player hasn't read.
 - Only the address in `--box` may subscribe. Anyone who can reach the server may ask for a plan. Cabins are the ship's own equipment, so their numbers are trusted.
-- A movie's popularity is the number of cabins whose latest request in the last hour was for it, plus one. The channels are divided afresh each minute, and a tie goes to the title that sorts first.
+- A movie's popularity is the number of cabins whose latest request in the last hour was for it, plus one. The channels are divided afresh each minute, and a tie goes to the title that sorts first. Long slots may put a division off by a slot, so divisions can be two minutes apart.
 - A movie gets at most 10 channels, and fewer if it's too short to use them. Channels that no movie can use are silent.
 - A cabin waits at least two slots.
 - Any sender at the box's address may withdraw a movie, subscribed or not. Any other is refused as not the box, whatever the title. A title that the server never had is refused as unknown. Withdrawing a movie again succeeds and changes nothing, so the log names it once.
+- A withdrawn movie plays on for the cabins that already have a plan. Each channel that such a plan names carries the movie until the plan is done with it, which can take the movie's length plus its wait.
 - A withdrawn movie is refused like an unknown title, and such a request doesn't count as the cabin's latest. The listing leaves it out, and numbers the rest from 0. Plans, pieces and spares keep the numbers that the movies had at the start.
 - A withdrawal has the channels divided afresh when the next slot begins, and doesn't move the next minute's division. A channel that no plan needs stops carrying the movie within two slots.
 - Every movie may be withdrawn, and the server keeps running. No file is touched, and a restart brings them all back.
 - The server reads every movie through before it listens. It leaves out hidden files and subfolders, and doesn't see a movie that's added later. A link to nothing is left out too, but one that leads out of the folder stops it from starting.
-- It won't start with no movies, an empty one, too few channels for `--max-wait`, or a `--max-wait` that even 10 channels can't meet. It says which, and exits with 1.
+- It won't start with no movies, an empty one, too few channels for `--max-wait`, or a `--max-wait` that even 10 channels can't meet. It says which, and exits with 1. Too few channels may be reported only after the movies are read.
 - `--channels` times `--segment-bytes` may be at most 1 GiB, since two slots are kept in memory. A bad option exits with 2.
 - A segment that has changed on disk or can't be read isn't sent, and a read gives up after 30 seconds. Its channel is silent for that slot, and the log names the first such segment in each slot.
 - The disk has a whole slot to read the next one. If it takes longer, the server falls behind.
 - A delay of up to 100 ms makes no piece late, whatever the slot's length. PROTOCOL.md's grace sees to that, and counts toward `--max-wait`.
 - If the server falls more than 100 ms behind, for the disk or for any other reason, it puts the whole timetable off by that delay, and logs it. No segment is skipped, but every playing movie, and every wait that was already told, is held up by as much. Cabins aren't told, so a player waits for a late segment. Rules 1, 4 and 8 go by the timetable as it then stands.
 - A subscription lasts 30 seconds unless it's renewed. Time by which the timetable is put off doesn't count, and a hold-up in the idle part of a long slot counts for two seconds at most.
-- Requests that come faster than the server can answer are dropped. While a renewal is due or nobody is subscribed, it drops more of the cabins', so as to hear the box. A withdrawal waits in line with the cabins' requests.
+- Requests that come faster than the server can answer are dropped. While a renewal is due or nobody is subscribed, it drops more of the cabins', so as to hear the box. A withdrawal waits in line with the cabins' requests, so a flood may drop it. `watch` then says so, and the operator tries again.
 - Floods are for the ship's firewall. One loses some of the box's renewals, and stalls the movies if the channels need over about a quarter of a core.
 - The server may listen on `0.0.0.0` or `::`. If the box then calls one of several addresses, datagrams from over 16,384 other senders can change the address that the pieces come from. A box with a connected socket loses them until its next renewal. Listening on the exact address avoids that.
 - `--repair` is from 0 to 64, and 0 sends no spares. Above 0, every segment's spares follow its pieces, on its channel, in its slot and to the same subscribers. Together they're spread over the first nine tenths of the slot. A silent channel has none.
