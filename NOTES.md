@@ -1,7 +1,7 @@
 # Notes
 
 ## Open questions
-None.
+- **Should several hold-ups in a row be survived while every channel is silent?** Rule 14 is read as one hold-up between two pieces. `watch` can't tell a silent channel from a held-up server until a renewal goes unanswered, so up to 11 seconds of each hold-up count as silence, and three in one silence can cost a segment. With sound files, a silence is only that long in the gap after a movie that's alone on one channel. Closing this would take a slot number in the reply to a renewal, and the datagrams are to stay as they are.
 
 ## Rules that must always hold
 1. If no packet is lost, my plan brings me every segment before it has to play, whenever I join.
@@ -51,4 +51,4 @@ None.
 - A lost piece isn't sent again on request. If its segment is beyond repair, `watch` leaves it out, says so, and exits with 1 at the end. It waits until the slot in which the segment plays is over, and for at least 200 ms after that slot begins, so with short slots a loss also delays the next segments by up to that much. If every channel is silent, it waits 30 seconds longer first, not counting any time in which its renewals go unanswered.
 - `watch --withdraw TITLE` prints nothing and exits with 0. If it's refused or gets no answer, it says why and exits with 1. Without a title, with a second one to watch, or with `--withdraw` more than once, even for the same title, it withdraws nothing, says why and exits with 2.
 - With no movies left, `watch` lists nothing and exits with 0. If one is withdrawn while it's listing them, it starts over, so that none of the others is missed.
-- `watch` doesn't unsubscribe when it's interrupted, so it holds one of the four places until its subscription lapses.
+- `watch` unsubscribes once it has the whole movie, even if its player is still reading. It doesn't when it's interrupted, so it holds one of the four places until its subscription lapses.

@@ -28,7 +28,7 @@ Each file in the folder is a movie, and its name is its title. This one lasts te
 
 If the machine has several addresses, give `--listen` the one that the box calls (NOTES.md says why). PROTOCOL.md has all that you need to write a box or a cabin.
 
-If the server is held up for under 30 seconds, `watch` waits for it, and the movie is only late. It renews its subscription every 10 seconds, and once a renewal has gone unanswered for 35, it says `the server has gone` and exits with 1. So that's at most 45 seconds after the server went.
+If the server is held up for under 30 seconds, `watch` waits for it, and the movie is only late. It renews its subscription every 10 seconds, and once a renewal has gone unanswered for 35, it says `the server has gone` and exits with 1. That's 35 to 45 seconds after the server went.
 
 ## Withdrawing a movie
 When a movie's license ends, run this from the box's address:
@@ -89,11 +89,13 @@ These hold for every movie length, joining time and history. Those about a reque
 **The viewer.** These are about the part of `watch` that puts segments together.
 - It goes through the segments in order, and either hands each one over once or calls it lost.
 - A spare never changes the pieces that have come, or the count of slots that have gone by. A spare from another run changes nothing. A segment whose pieces are all there isn't rebuilt.
-- It isn't proved that `watch` shows a segment whose pieces were all delivered in time. It waits for missing pieces until its own deadline, but that deadline is only tested, and so is keeping up with the stream. REVIEWS.md has a bug in each.
+- It doesn't give up on a segment's missing pieces until it hears a slot that began at least 200 ms after the last one that could bring them had ended, or has heard no piece for over 30 seconds. Noting which slot was last heard, and when, is only tested.
+- It isn't proved that `watch` shows a segment whose pieces were all delivered in time. Keeping up with the stream, and keeping the pieces that overtake the plan, are only tested.
 
 **Subscriptions**
 - A subscription is only begun for a sender that asked for it from the box's address, with a token that was accepted. Pieces and spares are only sent to live subscribers.
 - A renewal of a live subscription is never refused for lack of room, and no other sender's request changes it.
+- Once the server has checked in, no hold-up takes more than two seconds off a lease. That it checks in each second is only tested.
 
 **Withdrawing**
 - A movie is only withdrawn for a request that names it, from the box's address, with a token that was accepted.
@@ -110,6 +112,8 @@ These hold for every movie length, joining time and history. Those about a reque
 - After a withdrawal, the listing's numbers, the log's line and how soon the other movies get the channels are tested. So are requests for plans that race with it.
 - A segment is checked against its CRC-32 each time that it's read from disk, and it's proved that none is made ready without passing. The viewer checks it again, rebuilt or not, and it's proved that what it gives out has the size and CRC-32 that the segment's pieces name. If no piece came, it goes by the spares' own, which is only tested. That catches damage, and not tampering. The rest of the viewer is only tested.
 - The spares' bytes are tested against PROTOCOL.md. Rebuilding is tested on every pair of losses and every run for a few small sizes, and on samples up to the largest. src/watch/wiring.tests puts lost, reordered, repeated and wrong datagrams between the real server and viewer, and checks that each segment is written before it has to play. The odds in the table are worked out from the groups.
+- That `watch` gives the whole movie when pieces and plans are up to 100 ms late is tested with slots from 10 to 250 ms. That it outlasts a hold-up, and reports a server that has gone, is tested with slots from 10 ms to a minute. That it never exits with 0 and leaves a movie on offer that it was told to withdraw is tested too.
+- That `watch` goes on listening while it hands over a waiting leg is tested in simulation, and slow/feature.stet watches a two-hour movie at ten times its speed. That a slow disk under its output loses nothing was seen by hand. It asks the system for a 4 MiB socket buffer, which held 160 ms of that stream. If a busy machine keeps `watch` from running for longer, or `net.core.rmem_max` is smaller, pieces can still be dropped.
 - test/run.stet runs the built programs with the most channels, movies and cabins, and the largest segment, and withdraws 1,023 movies while another plays. It also has spares on the most channels, the largest segment and 32 channels of the default size. That the last of these logs no delay was seen by hand.
 
 slow/flood.stet takes over two minutes and slow/feature.stet about thirteen, so the gate runs neither. Build the server and the viewer as above, and then:

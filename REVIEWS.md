@@ -1,5 +1,7 @@
 # Reviews
 
+Bugs 1, 2, 3, 5 and 6 have been fixed since. The owner accepted bug 4 and the known gaps, which NOTES.md now has as rules.
+
 ## 2027-01-07, at 9649dce
 All of this was tried on the built server and `watch`, on loopback.
 
