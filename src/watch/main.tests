@@ -264,6 +264,12 @@ test "a hold-up that begins just before a renewal only delays the movie" {
   expect_to_outlast(a, "--segment-bytes 1000", begins, lasts)
 }
 
+test "a hold-up that begins while the server is reading a segment only delays the movie" {
+  // With slots this short, it's reading for over half of the time.
+  begins = 70ms + 1ms * each(0..10)
+  expect_to_outlast(a[..16 * 1400], "--slot 10ms --segment-bytes 1400", begins, 29_999ms)
+}
+
 test "a server that's killed is reported within a minute, and the output is the movie's start" {
   expect_to_report_death(a, "--segment-bytes 1000", after: 9s)
 
