@@ -35,7 +35,7 @@
 - The server reads every movie through before it listens. It leaves out hidden files and subfolders, and doesn't see a movie that's added later. A link to nothing is left out too, but one that leads out of the folder stops it from starting.
 - It won't start with no movies, an empty one, too few channels for `--max-wait`, or a `--max-wait` that even 10 channels can't meet. It says which, and exits with 1. Too few channels may be reported only after the movies are read.
 - `--channels` times `--segment-bytes` may be at most 1 GiB, since two slots are kept in memory. A bad option exits with 2.
-- A segment that has changed on disk or can't be read isn't sent, and a read gives up after 30 seconds. Its channel is silent for that slot, and the log names the first such segment in each slot.
+- A segment that has changed on disk or can't be read isn't sent, and a read gives up after 30 seconds and a second try of 2, which is in case the server was only held up. Its channel is silent for that slot, and the log names the first such segment in each slot.
 - The disk has a whole slot to read the next one. If it takes longer, the server falls behind.
 - A delay of up to 100 ms makes no piece late, whatever the slot's length. PROTOCOL.md's grace sees to that, and counts toward `--max-wait`.
 - If the server falls more than 100 ms behind, for the disk or for any other reason, it puts the whole timetable off by that delay, and logs it. No segment is skipped, but every playing movie, and every wait that was already told, is held up by as much. Cabins aren't told, so a player waits for a late segment. Rules 1, 4 and 8 go by the timetable as it then stands.

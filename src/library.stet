@@ -2,7 +2,12 @@
 import crc
 import error
 import io
+import tasks
 import ./cut { Cut, SegmentSize }
+
+// A read times out after 30 seconds, even if it was the server that was held up and not the disk.
+// So it gets another try, of this long.
+const second_try = 2s
 
 // The file stays open, so renaming or removing it doesn't disturb anyone who's watching.
 pub type Movie {
@@ -67,9 +72,11 @@ pub fn Movie.read_segment(self, number: Int) -> Segment {
 fn Movie.read_unchecked(self, number: Int) -> List<u8> {
   at = number * @cut.segment_size
   var bytes = List.filled(min(@cut.segment_size, @cut.size - at), u8(0))
-  if @file.read_at(at, edit bytes) < bytes.size {
-    fail error.other("the movie {@title} has been cut short")
+  size = @file.read_at(at, edit bytes) catch io.Error { reason: :busy, .. } {
+    tasks.limit_waits(second_try, () => @file.read_at(at, edit bytes))
   }
+
+  if size < bytes.size { fail error.other("the movie {@title} has been cut short") }
 
   bytes
 }
