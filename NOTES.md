@@ -1,8 +1,5 @@
 # Notes
 
-## Open questions
-- **Should several hold-ups in a row be survived while every channel is silent?** Rule 14 is read as one hold-up between two pieces. `watch` can't tell a silent channel from a held-up server until a renewal goes unanswered, so up to 11 seconds of each hold-up count as silence, and three in one silence can cost a segment. With sound files, a silence is only that long in the gap after a movie that's alone on one channel. Closing this would take a slot number in the reply to a renewal, and the datagrams are to stay as they are.
-
 ## Rules that must always hold
 1. If no packet is lost, my plan brings me every segment before it has to play, whenever I join.
 2. My plan keeps working, however the channels are reassigned after I got it, and even if its movie is withdrawn.
@@ -17,7 +14,7 @@
 11. Only the box can withdraw a movie.
 12. If nothing is lost, and no piece or plan is over 100 ms late, `watch` gives me the whole movie, however long it is and whatever the slot's length.
 13. When `watch --withdraw` exits with 0, every movie that I named is withdrawn.
-14. Once `watch` has my plan, a hold-up of under 30 seconds delays my movie, and never ends it.
+14. Once `watch` has my plan, one hold-up of under 30 seconds between two pieces delays my movie, and never ends it.
 
 ## Other rules
 - SPEC.md's "short wait" is `--max-wait`.

@@ -30,6 +30,8 @@ If the machine has several addresses, give `--listen` the one that the box calls
 
 If the server is held up for under 30 seconds, `watch` waits for it, and the movie is only late. It renews its subscription every 10 seconds, and once a renewal has gone unanswered for 35, it says `the server has gone` and exits with 1. That's 35 to 45 seconds after the server went.
 
+That covers one hold-up between two pieces. Several hold-ups within one silence of every channel may cost a segment.
+
 ## Withdrawing a movie
 When a movie's license ends, run this from the box's address:
 
