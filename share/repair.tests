@@ -1,6 +1,7 @@
 import crc
 import random
 import sim
+import /testing/noise { noise }
 
 test spare_count {
   500_000, 0   => 0
@@ -30,8 +31,7 @@ test "spares hold what PROTOCOL.md says" {
 data Sent { segment: List<u8>, pieces: Size, datagrams: List<List<u8>> }
 
 fn send(size: Size, strength: Strength) -> Sent {
-  var rng = random.new(u64(size))
-  segment = List.filled_by(size, _ => u8(rng.below(256)))
+  segment = noise(size)
   pieces = segment.chunks(1400).map(piece => copy piece)
   Sent { pieces: pieces.size, datagrams: pieces + spares_for(segment, strength), segment }
 }

@@ -1,35 +1,19 @@
 // These tests run the real main on a simulated network, disk and clock.
 import crc
-import random
 import tasks
 import server/scenarios { checkpoint, run_command, send_sigterm, udp_connect_to, wait, write_bytes }
 import /share/wire { Answer, Piece, Question, Request, Ticket }
+import /testing/scene { abc, film, with_abc, with_server }
 
 with scenarios
 
-fn film(seed: u64, size: Size) -> List<u8> {
-  var rng = random.new(seed)
-  List.filled_by(size, _ => u8(rng.below(256)))
-}
+const jaws = film("jaws", 1550)
+const titanic = film("titanic", 3200)
 
-const jaws = film(1, 1550)
-const titanic = film(2, 3200)
-
-// Jaws has 16 segments and Titanic has 32. They need one channel and two, so two are spare.
-const options = "--listen 127.0.0.1:8090 --segment-bytes 100 --channels 5 --max-wait 18s"
-
-fn with_server(more_options: Str = "", scenario: fn()) {
-  scenarios.run(
-    main,
-    settings: "{options} --movies movies {more_options}".words().list(),
-    files: [
-      ("movies/jaws", jaws),
-      ("movies/titanic", titanic),
-      ("movies/.hidden", "x"),
-      ("movies/extras/poster", "x"),
-    ],
-    scenario,
-  )
+// Jaws has 16 segments and Titanic has 32. They need one channel and two, so two are left over.
+fn with_two_movies(more_options: Str = "", scenario: fn()) {
+  folder = [jaws, titanic, film(".hidden", 1), film("extras/poster", 1)]
+  with_server(folder, "--segment-bytes 100 --channels 5 --max-wait 18s {more_options}", scenario)
 }
 
 // Sends a datagram, and returns the next one that arrives, which is empty if none does.
@@ -59,7 +43,7 @@ fn plan_for(client: Str, title: Str, cabin: u16 = 1) -> Ticket {
 }
 
 test "the movies are listed in order of title" {
-  with_server(() => {
+  with_two_movies(() => {
     expect ask("cabin", :listing(0)) is :listing(first) and first.title == "jaws"
     expect ask("cabin", :listing(1)) is :listing(second)
       and second.title == "titanic"
@@ -70,7 +54,7 @@ test "the movies are listed in order of title" {
 }
 
 test "a cabin is told its plan, its wait and its buffer" {
-  with_server(() => {
+  with_two_movies(() => {
     expect ask("cabin", :listing(1)) is :listing(listing)
       and listing.channels == 3
       and listing.longest_wait_ms == 10_000
@@ -90,7 +74,7 @@ test "a cabin is told its plan, its wait and its buffer" {
 }
 
 test "the server won't start unless it can keep to the longest wait" {
-  scenarios.run(main, autostart: false, files: [("movies/titanic", titanic)], () => {
+  scenarios.run(main, autostart: false, files: [("movies/titanic", titanic.contents)], () => {
     (limits, reason) = each(
       ("--channels 2 --max-wait 10s", "need 3 channels"),
       ("--max-wait 2999ms", "needs a --max-wait of at least 3s"),
@@ -121,14 +105,14 @@ test "an option that's out of range is refused" {
 }
 
 test "only the box's address may subscribe" {
-  with_server("--box 10.1.2.3", () => {
+  with_two_movies("--box 10.1.2.3", () => {
     expect ask("cabin", :subscribe) == :refused(:not_the_box)
     expect ask("cabin", :plan(1, "jaws")) is :plan(_)
   })
 }
 
 test "of many who subscribe at once, four get in" {
-  with_server(() => {
+  with_two_movies(() => {
     answers = simulate(only: [], () => tasks.map_index(6, box => ask("box-{box}", :subscribe)))
     expect answers.count(answer => answer is :subscribed(lease) and lease.channel_count == 5) == 4
     expect answers.count(answer => answer == :refused(:too_many_boxes)) == 2
@@ -136,7 +120,7 @@ test "of many who subscribe at once, four get in" {
 }
 
 test "a subscription's place is freed when it's ended, or when it lapses" {
-  with_server(() => {
+  with_two_movies(() => {
     for box in ["a", "b", "c", "d", "a"] { expect ask(box, :subscribe) is :subscribed(_) }
     expect ask("e", :subscribe) == :refused(:too_many_boxes)
     expect ask("a", :unsubscribe) == :unsubscribed
@@ -185,13 +169,13 @@ fn played(ticket: Ticket, issued_at_ms: Int, heard: [Heard]) -> List<u8> {
 }
 
 test "a cabin that follows its plan gets the whole movie in time" {
-  with_server(() => {
+  with_two_movies(() => {
     wait(each(0s, 999ms, 5500ms, 19s))
-    (title, contents) = each(("jaws", jaws), ("titanic", titanic))
+    wanted = each(jaws, titanic)
     token = token_of("box")
-    ticket = plan_for("cabin", title)
+    ticket = plan_for("cabin", wanted.title)
     issued_at_ms = checkpoint().at
-    expect played(ticket, issued_at_ms, listen("box", 45s, renews_with: token)) == contents
+    expect played(ticket, issued_at_ms, listen("box", 45s, renews_with: token)) == wanted.contents
   })
 }
 
@@ -201,7 +185,7 @@ fn channels_of(movie: u16) -> u8 {
 }
 
 test "cabins that ask at once all count, and one that asks again and again doesn't" {
-  with_server(() => {
+  with_two_movies(() => {
     // Three cabins against one is just enough to move a channel.
     _ = simulate(only: [], () => tasks.map_index(6, caller => {
       if caller < 3 {
@@ -218,7 +202,7 @@ test "cabins that ask at once all count, and one that asks again and again doesn
 }
 
 test "a plan still works after its movie has lost a channel" {
-  with_server(() => {
+  with_two_movies(() => {
     for cabin in 10..20 { _ = plan_for("cabin", "jaws", u16(cabin)) }
 
     // The channels are divided at one minute. This plan starts in slot 56, and so needs all three
@@ -230,7 +214,7 @@ test "a plan still works after its movie has lost a channel" {
     expect ticket.start_slot == 56 and ticket.legs[0].channel == 4
 
     heard = listen("box", 45s, renews_with: token)
-    expect played(ticket, issued_at_ms, heard) == titanic
+    expect played(ticket, issued_at_ms, heard) == titanic.contents
     expect heard.first_where(one => one.piece.channel == 4 and one.piece.movie == 0)?.piece.slot
       == 64
     expect channels_of(0) == 3 and channels_of(1) == 2
@@ -238,7 +222,7 @@ test "a plan still works after its movie has lost a channel" {
 }
 
 test "each channel carries one checked segment in each slot" {
-  with_server(() => {
+  with_two_movies(() => {
     :subscribed(lease) = ask("box", :subscribe) else panic("not subscribed")
     heard = listen("box", 20500ms)
     expect heard.size == 20 * 5
@@ -246,7 +230,7 @@ test "each channel carries one checked segment in each slot" {
       piece = one.piece
       expect piece.run == lease.run and Int(piece.slot) == at / 5 and piece.channel == at % 5
       movie = if piece.movie == 0 { jaws } else { titanic }
-      expect piece.bytes == movie[Int(piece.segment) * 100..].first_items(100)
+      expect piece.bytes == movie.contents[Int(piece.segment) * 100..].first_items(100)
       expect piece.segment_size == piece.bytes.size
       expect piece.segment_checksum == crc.crc32(0, piece.bytes)
     }
@@ -254,8 +238,8 @@ test "each channel carries one checked segment in each slot" {
 }
 
 test "a segment that's damaged on disk is never sent, and the others still are" {
-  with_server(() => {
-    var damaged = copy titanic
+  with_two_movies(() => {
+    var damaged = copy titanic.contents
     damaged[250] ^= 1
     scenarios.main_host().edit_disk(disk => disk.files["movies/titanic"] = damaged)
 
@@ -266,18 +250,17 @@ test "a segment that's damaged on disk is never sent, and the others still are" 
 }
 
 test "a large segment's pieces are paced across its slot" {
-  settings: [Str] = ["--listen", "127.0.0.1:8090", "--movies", "movies", "--segment-bytes", "3200"]
-  scenarios.run(main, settings: settings, files: [("movies/titanic", titanic)], () => {
+  with_server([titanic], "--segment-bytes 3200", () => {
     expect ask("box", :subscribe) is :subscribed(_)
     heard = listen("box", 2700ms)
     expect heard.map(one => one.at_ms - heard[0].at_ms) == [0, 300, 600, 1000, 1300, 1600]
     expect heard.map(one => one.piece.offset) == [0, 1400, 2800, 0, 1400, 2800]
-    expect heard.flat_map(one => one.piece.bytes) == titanic + titanic
+    expect heard.flat_map(one => one.piece.bytes) == titanic.contents + titanic.contents
   })
 }
 
 test "the stream stops when the box unsubscribes, or its lease lapses" {
-  with_server(() => {
+  with_two_movies(() => {
     for box in ["leaves", "vanishes"] { expect ask(box, :subscribe) is :subscribed(_) }
     expect ask("leaves", :unsubscribe) == :unsubscribed
 
@@ -288,7 +271,7 @@ test "the stream stops when the box unsubscribes, or its lease lapses" {
 }
 
 test "a forged subscription gets one small reply, and no stream" {
-  with_server(() => {
+  with_two_movies(() => {
     forged = Request { id: 1, token: token_of("forger"), question: :subscribe }.encode()
     expect 0 < send("victim", forged).size <= forged.size
     expect write_bytes("victim", [], 10s).bytes().is_empty()
@@ -296,7 +279,7 @@ test "a forged subscription gets one small reply, and no stream" {
 }
 
 test "a token works only for the address that it was sent to" {
-  with_server(() => {
+  with_two_movies(() => {
     token = token_of("cabin")
     expect ask_with(token, "cabin", :listing(0)) is :listing(_)
     expect ask_with(token, "forger", :listing(0)) is :token(other) and other != token
@@ -304,7 +287,7 @@ test "a token works only for the address that it was sent to" {
 }
 
 test "a token lasts for at least five minutes, and at most ten" {
-  with_server(() => {
+  with_two_movies(() => {
     wait(each(0s, 299s))
     token = token_of("cabin")
     wait(299s)
@@ -315,7 +298,7 @@ test "a token lasts for at least five minutes, and at most ten" {
 }
 
 test "a datagram that isn't a request gets no reply" {
-  with_server(() => {
+  with_two_movies(() => {
     expect send("cabin", "hello").is_empty()
     expect send("cabin", wire.Reply { id: 1, answer: :refused(:no_such_movie) }.encode()).is_empty()
   })
@@ -331,7 +314,7 @@ test "the server won't start without something to show" {
 }
 
 test "the server stops when it's told to" {
-  with_server(() => {
+  with_two_movies(() => {
     since = checkpoint()
     send_sigterm()
     expect since.exit_codes() == [0] and checkpoint().at - since.at < 1000
@@ -339,7 +322,7 @@ test "the server stops when it's told to" {
 }
 
 test "a disk that has hung is logged, and doesn't keep the server from answering or stopping" {
-  with_server(() => {
+  with_two_movies(() => {
     start = checkpoint()
     scenarios.set_disk_fault(:stalled("movies"))
     wait(35s)
@@ -350,19 +333,6 @@ test "a disk that has hung is logged, and doesn't keep the server from answering
     send_sigterm()
     expect since.exit_codes() == [0] and checkpoint().at - since.at < 1000
   })
-}
-
-// Each has 64 segments.
-const abc = [("a", film(3, 64_000)), ("b", film(4, 64_000)), ("c", film(5, 64_000))]
-
-fn with_abc(more_options: Str = "", scenario: fn()) {
-  scenarios.run(
-    main,
-    settings: "--listen 127.0.0.1:8090 --movies movies --channels 8 --segment-bytes 1000 {more_options}".words()
-      .list(),
-    files: [("movies/a", abc[0].1), ("movies/b", abc[1].1), ("movies/c", abc[2].1)],
-    scenario,
-  )
 }
 
 fn withdraw(title: Str) { expect ask("box", :withdraw(title)) == :withdrawn }
@@ -400,7 +370,7 @@ test "a withdrawn movie is refused and unlisted at once, even before the next sl
 }
 
 test "a movie that moves up in the listing keeps its own size" {
-  with_server(() => {
+  with_two_movies(() => {
     withdraw("jaws")
     expect ask("cabin", :listing(0)) is :listing(first)
       and first.title == "titanic"
@@ -471,7 +441,7 @@ test "a withdrawal divides the channels by popularity, and a refused request doe
 
 test "the server runs on with every movie withdrawn, and a restart brings them back" {
   with_abc(() => {
-    for (title, _) in abc { withdraw(title) }
+    for movie in abc { withdraw(movie.title) }
     expect listed() == []
     wait(3s)
     expect ask("box", :subscribe) is :subscribed(_)
@@ -480,8 +450,8 @@ test "the server runs on with every movie withdrawn, and a restart brings them b
 
     scenarios.start([])
     expect_all_listed()
-    for (title, contents) in abc {
-      expect scenarios.read_file_bytes("movies/{title}") == contents
+    for movie in abc {
+      expect scenarios.read_file_bytes("movies/{movie.title}") == movie.contents
     }
   })
 }

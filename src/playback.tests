@@ -1,39 +1,16 @@
 // These tests follow plans by the clock, against the real main. The box and the cabins have sockets
 // of their own, since a scene's steps are too coarse to time a piece.
-import random
 import sim
 import tasks
 import server/scenarios { checkpoint, main_host }
 import /share/repair
 import /share/wire { Answer, Piece, Question, Spare, Ticket }
+import /testing/scene { Film, dial, film, with_abc, with_program, with_server }
 import ./main
 import ./pace
 import ./watch/line { Line }
 
 with scenarios
-
-data Film { title: Text, contents: List<u8> }
-
-fn film(title: Str, size: Size) -> Film {
-  var rng = random.new(u64(size))
-  Film { title, contents: List.filled_by(size, _ => u8(rng.below(256))) }
-}
-
-fn with_server(films: [Film], options: Str, scenario: fn()) {
-  with_program(main.main, films, options, scenario)
-}
-
-fn with_program(program: concurrent fn() -> u8, films: [Film], options: Str, scenario: fn()) {
-  paths = films.map(one => "movies/{one.title}")
-  scenarios.run(
-    program,
-    settings: "--listen 127.0.0.1:8090 --movies movies {options}".words().list(),
-    files: List.filled_by(films.size, at => (paths[at][..], films[at].contents[..])),
-    scenario,
-  )
-}
-
-fn dial() -> Line { line.connect("127.0.0.1", 8090) }
 
 fn pass(time: Duration) { _ = tasks.sleep(time) }
 
@@ -662,9 +639,6 @@ test "repair changes nothing in a listing or a plan but the buffer" {
   })
 }
 
-// They have 64 segments each.
-const abc = [film("a", 64_000), film("b", 64_000), film("c", 64_000)]
-
 fn withdraw(title: Str) {
   var box = dial()
   expect box.ask(:withdraw(title)) == :withdrawn
@@ -672,7 +646,7 @@ fn withdraw(title: Str) {
 
 test "a channel that the remaining movie can't use falls silent, and has no spares" {
   (option, spares_each) = each(("", 0), ("--repair 16", 2))
-  with_server(abc, "--channels 8 --segment-bytes 1000 {option}", () => {
+  with_abc(option, () => {
     pass(each(0s, 5500ms))
     for title in ["a", "b"] { withdraw(title) }
     pass(each(2001ms, 3s))

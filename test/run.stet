@@ -64,7 +64,7 @@ fn the_largest_segment(programs: Programs, repair: Int) {
   movie = noise(16 << 20)
   io.save("large/still", movie, durable: false)
   options = "--movies large --slot 3s --segment-bytes {movie.size} --repair {repair}"
-  programs.with_server(options, () => { programs.check_watching("large", "still") })
+  programs.with_server(options, () => programs.check_watching("large", "still"))
 }
 
 // Eight movies of eight segments keep four channels busy each.

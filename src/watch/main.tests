@@ -1,26 +1,28 @@
 // These tests run the real server and the real viewer together, on a simulated machine.
 import net
-import random
 import tasks
 import server/scenarios {
   CommandResult, HostProcess, host, kill, main_host, run_command, start, wait,
 }
-import /src/main as server
+import /testing/noise { noise }
+import /testing/scene { Film, abc, dial, film, with_abc, with_server }
 
 with scenarios
 
-// It has 40 segments of two pieces, which are all different.
-const titanic = List.filled_by(10_000, at => at.zero_pad(6)).join("")
+// Viewers also call from other machines.
+const anywhere = "0.0.0.0"
 
-fn with_server(options: Str = "", scenario: fn()) {
-  scenarios.run(
-    server.main,
-    settings: "--listen 0.0.0.0:8090 --movies movies --segment-bytes 1500 --channels 7 {options}".words()
-      .list(),
-    files: [("movies/jaws", "dun dun"), ("movies/titanic", titanic)],
-    other_programs: _ => main(),
-    scenario,
-  )
+// It has 40 segments of two pieces.
+const titanic = film("titanic", 60_000)
+
+fn with_two_movies(more_options: Str = "", scenario: fn()) {
+  options = "--segment-bytes 1500 --channels 7 {more_options}"
+  with_server([film("jaws", 7), titanic], options, anywhere, scenario)
+}
+
+// Its title is "titanic", whatever it holds.
+fn with_one_movie(movie: [u8], options: Str, scenario: fn()) {
+  with_server([Film { title: "titanic", contents: movie }], options, anywhere, scenario)
 }
 
 fn start_watching(arguments: Str) -> HostProcess {
@@ -35,14 +37,14 @@ fn start_on_box() -> HostProcess {
 }
 
 test "the movies are listed" {
-  with_server(() => {
+  with_two_movies(() => {
     expect run_command("--server 127.0.0.1:8090", program: "watch").stdout
       == "jaws: 1 channel, a wait of up to 3s\ntitanic: 6 channels, a wait of up to 4s\n"
   })
 }
 
 test "viewers who join at different times each see the whole movie" {
-  with_server(() => {
+  with_two_movies(() => {
     var viewers = List<HostProcess>()
     for cabin in 1..=3 {
       viewers.push(start_watching("--cabin {cabin} titanic"))
@@ -50,29 +52,29 @@ test "viewers who join at different times each see the whole movie" {
     }
 
     for viewer in viewers {
-      expect viewer.wait_for_exit(1m) == 0 and viewer.stdout() == titanic
+      expect viewer.wait_for_exit(1m) == 0 and viewer.stdout_bytes() == titanic.contents
     }
   })
 }
 
 test "a viewer outlasts its token" {
-  with_server("--slot 30s", () => {
+  with_two_movies("--slot 30s", () => {
     viewer = start_watching("titanic")
-    expect viewer.wait_for_exit(25m) == 0 and viewer.stdout() == titanic
+    expect viewer.wait_for_exit(25m) == 0 and viewer.stdout_bytes() == titanic.contents
   })
 }
 
 test "a server that's held up skips nothing" {
-  with_server("--box {box_address}", () => {
+  with_two_movies("--box {box_address}", () => {
     viewer = start_on_box()
     wait(each(500ms, 4200ms, 12s))
     main_host().pause(7s)
-    expect viewer.wait_for_exit(2m) == 0 and viewer.stdout() == titanic
+    expect viewer.wait_for_exit(2m) == 0 and viewer.stdout_bytes() == titanic.contents
   })
 }
 
 test "a viewer is told when the server goes away or restarts" {
-  with_server("--box {box_address}", () => {
+  with_two_movies("--box {box_address}", () => {
     viewer = start_on_box()
     wait(5s)
     kill()
@@ -84,7 +86,7 @@ test "a viewer is told when the server goes away or restarts" {
 }
 
 test "a viewer whose player has gone ends, and frees its place" {
-  with_server(() => {
+  with_two_movies(() => {
     for _ in 0..5 {
       viewer = main_host()
         .start_command("--server 127.0.0.1:8090 titanic", program: "watch", has_piped_output: true)
@@ -95,14 +97,14 @@ test "a viewer whose player has gone ends, and frees its place" {
 }
 
 test "an unknown title is refused" {
-  with_server(() => {
+  with_two_movies(() => {
     viewer = start_watching("speed")
     expect viewer.wait_for_exit(5s) == 1 and viewer.stderr().contains("there's no such movie")
   })
 }
 
 test "a viewer that's cut off for a while says what it lost, and shows the rest" {
-  with_server("--box {box_address}", () => {
+  with_two_movies("--box {box_address}", () => {
     viewer = start_on_box()
     wait(4s)
     scenarios.partition([host("box")])
@@ -116,50 +118,44 @@ test "a viewer that's cut off for a while says what it lost, and shows the rest"
       .filter(segment => not report.contains("segment {segment} was lost"))
     expect 0 < kept.size < 40
     expect viewer.stdout_bytes()
-      == kept.flat_map(segment => copy titanic.bytes[segment * 1500..][..1500])
+      == kept.flat_map(segment => copy titanic.contents[segment * 1500..][..1500])
   })
 }
 
 test "a viewer keeps its subscription when a flood crowds out its first renewals" {
-  with_server("--box {box_address}", () => {
+  with_two_movies("--box {box_address}", () => {
     viewer = start_on_box()
-    var flooder = line.connect("127.0.0.1", 8090)
+    var flooder = dial()
     wait(5s)
 
     // The server's socket is full for all of this time.
     main_host().pause(20s)
     for _ in 0..300 { flooder.send(:listing(0)) }
-    expect viewer.wait_for_exit(2m) == 0 and viewer.stdout() == titanic
+    expect viewer.wait_for_exit(2m) == 0 and viewer.stdout_bytes() == titanic.contents
   })
 }
 
 // Changes those segments of the server's only movie on disk, and has a viewer watch it.
 fn expect_to_lose(damaged: [Bool], options: Str) {
-  movie = titanic.bytes[..damaged.size * 1500]
-  scenarios.run(
-    server.main,
-    settings: "--listen 0.0.0.0:8090 --movies movies --segment-bytes 1500 {options}".words().list(),
-    files: [("movies/titanic", movie)],
-    other_programs: _ => main(),
-    () => {
-      var on_disk = copy movie, kept = List<u8>()
-      for segment, is_damaged in damaged {
-        if is_damaged {
-          on_disk[segment * 1500] ^= 1
-        } else {
-          kept.extend(movie[segment * 1500..][..1500])
-        }
+  movie = titanic.contents[..damaged.size * 1500]
+  with_one_movie(movie, "--segment-bytes 1500 {options}", () => {
+    var on_disk = copy movie, kept = List<u8>()
+    for segment, is_damaged in damaged {
+      if is_damaged {
+        on_disk[segment * 1500] ^= 1
+      } else {
+        kept.extend(movie[segment * 1500..][..1500])
       }
+    }
 
-      main_host().edit_disk(disk => disk.files["movies/titanic"] = on_disk)
-      viewer = start_watching("titanic")
-      expect viewer.wait_for_exit(30m) == if damaged.has(true) { 1 } else { 0 }
-      expect viewer.stdout_bytes() == kept
-      for segment, is_damaged in damaged {
-        expect viewer.stderr().contains("segment {segment} was lost") == is_damaged
-      }
-    },
-  )
+    main_host().edit_disk(disk => disk.files["movies/titanic"] = on_disk)
+    viewer = start_watching("titanic")
+    expect viewer.wait_for_exit(30m) == if damaged.has(true) { 1 } else { 0 }
+    expect viewer.stdout_bytes() == kept
+    for segment, is_damaged in damaged {
+      expect viewer.stderr().contains("segment {segment} was lost") == is_damaged
+    }
+  })
 }
 
 test "a viewer says what it lost, and ends, when the only movie has been overwritten" {
@@ -181,25 +177,19 @@ test "whatever is damaged, a viewer shows just the rest, and ends" (
 // Work takes no time in a scene, so this sleeps for half a slot in place of checking and handing
 // over each segment. A simulated socket holds 256 datagrams, which is about 26 slots.
 fn expect_to_keep_up(segment_count: Size, joins_after: Duration) {
-  movie = titanic.bytes[..segment_count * 50]
-  scenarios.run(
-    server.main,
-    settings: "--listen 0.0.0.0:8090 --movies movies --slot 100ms --segment-bytes 50".words()
-      .list(),
-    files: [("movies/titanic", movie)],
-    () => {
-      wait(joins_after)
-      var box = line.connect("127.0.0.1", 8090), shown = List<u8>(), repaired_count = 0
-      :subscribed(lease) = box.ask(:subscribe) else panic("not subscribed")
-      :plan(ticket) = box.ask(:plan(1, "titanic")) else panic("no plan")
-      lost_count = listen(edit box, lease, ticket, edit repaired_count, bytes => {
-        _ = tasks.sleep(50ms)
-        shown.append(bytes)
-      })
+  movie = titanic.contents[..segment_count * 50]
+  with_one_movie(movie, "--slot 100ms --segment-bytes 50", () => {
+    wait(joins_after)
+    var box = dial(), shown = List<u8>(), repaired_count = 0
+    :subscribed(lease) = box.ask(:subscribe) else panic("not subscribed")
+    :plan(ticket) = box.ask(:plan(1, "titanic")) else panic("no plan")
+    lost_count = listen(edit box, lease, ticket, edit repaired_count, bytes => {
+      _ = tasks.sleep(50ms)
+      shown.append(bytes)
+    })
 
-      expect lost_count == 0 and shown == movie
-    },
-  )
+    expect lost_count == 0 and shown == movie
+  })
 }
 
 test "a viewer goes on listening while it hands over a leg that has been waiting" {
@@ -216,27 +206,8 @@ test "a viewer keeps up, whichever long movie it watches and whenever it joins" 
   expect_to_keep_up(segment_count, joins_after: 100ms * slot)
 }
 
-fn noise(seed: u64) -> List<u8> {
-  var rng = random.new(seed)
-  List.filled_by(64_000, _ => u8(rng.below(256)))
-}
-
-const a = noise(1)
-const b = noise(2)
-const c = noise(3)
-
-fn with_one_movie(movie: [u8], options: Str, scenario: fn()) {
-  scenarios.run(
-    server.main,
-    settings: "--listen 0.0.0.0:8090 --movies movies --box {box_address} {options}".words().list(),
-    files: [("movies/titanic", movie)],
-    other_programs: _ => main(),
-    scenario,
-  )
-}
-
 fn expect_to_outlast(movie: [u8], options: Str, begins: Duration, lasts: Duration) {
-  with_one_movie(movie, options, () => {
+  with_one_movie(movie, "--box {box_address} {options}", () => {
     viewer = start_on_box()
     wait(begins)
     main_host().pause(lasts)
@@ -246,7 +217,7 @@ fn expect_to_outlast(movie: [u8], options: Str, begins: Duration, lasts: Duratio
 }
 
 fn expect_to_report_death(movie: [u8], options: Str, after: Duration) {
-  with_one_movie(movie, options, () => {
+  with_one_movie(movie, "--box {box_address} {options}", () => {
     viewer = start_on_box()
     wait(after)
     kill()
@@ -261,20 +232,20 @@ fn expect_to_report_death(movie: [u8], options: Str, after: Duration) {
 
 test "a hold-up that begins just before a renewal only delays the movie" {
   (begins, lasts) = each((9s, 22s), (5s, 28s), (9s, 28s), (19s, 25s))
-  expect_to_outlast(a, "--segment-bytes 1000", begins, lasts)
+  expect_to_outlast(noise(64_000), "--segment-bytes 1000", begins, lasts)
 }
 
 test "a hold-up that begins while the server is reading a segment only delays the movie" {
   // With slots this short, it's reading for over half of the time.
   begins = 70ms + 1ms * each(0..10)
-  expect_to_outlast(a[..16 * 1400], "--slot 10ms --segment-bytes 1400", begins, 29_999ms)
+  expect_to_outlast(noise(16 * 1400), "--slot 10ms --segment-bytes 1400", begins, 29_999ms)
 }
 
 test "a server that's killed is reported within a minute, and the output is the movie's start" {
-  expect_to_report_death(a, "--segment-bytes 1000", after: 9s)
+  expect_to_report_death(noise(64_000), "--segment-bytes 1000", after: 9s)
 
   // Here the rest of the movie is long overdue before the renewals run out.
-  expect_to_report_death(a, "--segment-bytes 1000 --slot 100ms", after: 1s)
+  expect_to_report_death(noise(64_000), "--segment-bytes 1000 --slot 100ms", after: 1s)
 }
 
 // A movie of 16 segments, and a time while it's being watched. Generated numbers lean toward small
@@ -287,7 +258,7 @@ type Percent = Int where 0 <= it <= 100
 
 const slots = [1s, 10ms, 1m, 25s, 7s, 100ms]
 
-fn Sitting.movie(self) -> [u8] { a[..16 * 1400 * @pieces] }
+fn Sitting.movie(self) -> List<u8> { noise(16 * 1400 * @pieces) }
 
 fn Sitting.options(self) -> Text {
   "--slot {slots[@slot]} --segment-bytes {1400 * @pieces} --channels 3"
@@ -311,17 +282,6 @@ test "whenever the server dies, the viewer says so within a minute, and skips no
   expect_to_report_death(sitting.movie(), sitting.options(), sitting.time())
 }
 
-fn with_abc(scenario: fn()) {
-  scenarios.run(
-    server.main,
-    settings: "--listen 0.0.0.0:8090 --movies movies --channels 8 --segment-bytes 1000".words()
-      .list(),
-    files: [("movies/a", a), ("movies/b", b), ("movies/c", c)],
-    other_programs: _ => main(),
-    scenario,
-  )
-}
-
 fn run_watch(arguments: Str = "") -> CommandResult {
   run_command("--server 127.0.0.1:8090 {arguments}", program: "watch")
 }
@@ -334,7 +294,7 @@ const first_listing = """
   """
 
 test "a movie that's withdrawn can't be watched, and the others still can" {
-  with_abc(() => {
+  with_abc(address: anywhere, () => {
     for _ in 0..2 { expect run_watch("--withdraw b") == CommandResult {} }
     wait(3s)
     expect run_watch().stdout
@@ -343,21 +303,21 @@ test "a movie that's withdrawn can't be watched, and the others still can" {
     refused = run_watch("b")
     expect refused.exit_code == 1 and refused.stderr.contains("there's no such movie")
     viewer = start_watching("c")
-    expect viewer.wait_for_exit(2m) == 0 and viewer.stdout_bytes() == c
+    expect viewer.wait_for_exit(2m) == 0 and viewer.stdout_bytes() == abc[2].contents
   })
 }
 
 test "a viewer sees the rest of a movie that's withdrawn" {
-  with_abc(() => {
+  with_abc(address: anywhere, () => {
     viewer = start_watching("b")
     wait(each(100ms, 30s))
     for title in ["a", "b", "c"] { expect run_watch("--withdraw {title}") == CommandResult {} }
-    expect viewer.wait_for_exit(2m) == 0 and viewer.stdout_bytes() == b
+    expect viewer.wait_for_exit(2m) == 0 and viewer.stdout_bytes() == abc[1].contents
   })
 }
 
 test "a withdrawal that's refused says why, and one without exactly one title isn't sent" {
-  with_abc(() => {
+  with_abc(address: anywhere, () => {
     for title in ["b", "zz"] {
       refused =
         host("cabin").run_command("--server server:8090 --withdraw {title}", program: "watch")
@@ -376,7 +336,7 @@ test "a withdrawal that's refused says why, and one without exactly one title is
 }
 
 test "a second --withdraw is refused, and nothing is withdrawn" {
-  with_abc(() => {
+  with_abc(address: anywhere, () => {
     for arguments in [
       "--withdraw a --withdraw b",
       "--withdraw=a --withdraw=b",
@@ -411,7 +371,7 @@ test "however movies are named to withdraw, either they all are and it exits wit
 
   words.insert(if is_first_last { words.size } else { 0 }, "--withdraw {first.name}")
   named = others.map(other => other.1.name) + [first.name]
-  with_abc(() => {
+  with_abc(address: anywhere, () => {
     has_succeeded = run_watch(words.join(" ")).exit_code == 0
     left = listed_titles()
     for title in ["a", "b", "c"] {
@@ -421,7 +381,7 @@ test "however movies are named to withdraw, either they all are and it exits wit
 }
 
 test "with no movies left, nothing is listed until the server restarts" {
-  with_abc(() => {
+  with_abc(address: anywhere, () => {
     for title in ["a", "b", "c"] { expect run_watch("--withdraw {title}") == CommandResult {} }
     expect run_watch() == CommandResult {}
     start([])
@@ -431,7 +391,7 @@ test "with no movies left, nothing is listed until the server restarts" {
 
 // Passes a viewer's requests on, and withdraws those movies just before it asks for that place.
 fn relay_listing(near: net.Socket, place: u16, unwanted: [Str]) {
-  var box = line.connect("127.0.0.1", 8090)
+  var box = dial()
   loop {
     var bytes = List<u8>()
     :ok(_, viewer) = Udp.receive(near, edit bytes, wire.max_datagram_size) else return
@@ -451,7 +411,7 @@ fn relay_listing(near: net.Socket, place: u16, unwanted: [Str]) {
 test "a withdrawal in the middle of a listing hides none of the other movies" {
   (unwanted, left) = each(("a", "b c"), ("b", "a c"), ("c", "a b"), ("a b", "c"), ("a b c", ""))
   place = each(u16(1), 2)
-  with_abc(() => {
+  with_abc(address: anywhere, () => {
     near = net.listen_udp("127.0.0.1", 8091)
     listed = tasks.cancel_when(
       () => run_command("--server 127.0.0.1:8091", program: "watch"),

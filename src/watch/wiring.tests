@@ -1,11 +1,10 @@
 // These tests run the real server and the real viewer, with faulty wiring between them.
 import net
-import random
 import tasks
 import server/scenarios { HostProcess, main_host }
 import /share/wire { Spare }
-import /src/main as server
-import ./main as viewer
+import /testing/noise { noise }
+import /testing/scene { Film, with_server }
 
 with scenarios
 
@@ -138,36 +137,25 @@ fn Relay.send_backward(self, datagrams: [List<u8>]) {
 
 fn watch_through(wiring: Wiring, movie: [u8], options: Str = "--repair 16") -> Viewing {
   var viewings = List<Viewing>()
-  scenarios.run(
-    server.main,
-    settings: "--listen 127.0.0.1:8090 --movies movies {options}".words().list(),
-    files: [("movies/static", movie)],
-    other_programs: _ => viewer.main(),
-    () => {
-      near = net.listen_udp("127.0.0.1", 8091)
-      :ok(far) = Udp.connect("127.0.0.1", 8090) else panic("no socket")
-      process = main_host().start_command("--server 127.0.0.1:8091 static", program: "watch")
-      (request, cabin) = receive(near, 5s) else panic("the viewer didn't call")
-      _ = Udp.write(far, request)
+  with_server([Film { title: "static", contents: movie }], options, () => {
+    near = net.listen_udp("127.0.0.1", 8091)
+    :ok(far) = Udp.connect("127.0.0.1", 8090) else panic("no socket")
+    process = main_host().start_command("--server 127.0.0.1:8091 static", program: "watch")
+    (request, cabin) = receive(near, 5s) else panic("the viewer didn't call")
+    _ = Udp.write(far, request)
 
-      relay = Relay { wiring, near, far, cabin }
-      shown_in_time =
-        tasks.cancel_when(() => relay.carry_channels(process), () => relay.carry_requests())
-      viewings.push(Viewing {
-        exit_code: process.exit_code(),
-        shown: process.stdout_bytes(),
-        report: process.stderr(),
-        shown_in_time,
-      })
-    },
-  )
+    relay = Relay { wiring, near, far, cabin }
+    shown_in_time =
+      tasks.cancel_when(() => relay.carry_channels(process), () => relay.carry_requests())
+    viewings.push(Viewing {
+      exit_code: process.exit_code(),
+      shown: process.stdout_bytes(),
+      report: process.stderr(),
+      shown_in_time,
+    })
+  })
 
   viewings.remove(0)
-}
-
-fn noise(size: Size) -> List<u8> {
-  var rng = random.new(u64(size))
-  List.filled_by(size, _ => u8(rng.below(256)))
 }
 
 // It has ten segments of 358 pieces.
