@@ -382,6 +382,17 @@ fn crowd_for(title: Str) {
   for cabin in 1..=20 { _ = plan_for("cabin", title, u16(cabin)) }
 }
 
+test "long slots put a division off until the first slot that begins after the minute" {
+  with_abc("--slot 50s --max-wait 2h", () => {
+    began = Clock.monotonic()
+    crowd_for("c")
+    wait(began + 90s - Clock.monotonic())
+    expect listed().map(movie => movie.1) == [3, 3, 2]
+    wait(began + 110s - Clock.monotonic())
+    expect listed().map(movie => movie.1) == [1, 1, 6]
+  })
+}
+
 test "withdrawing a movie again succeeds, and neither logs it nor divides the channels" {
   with_abc(() => {
     since = checkpoint()

@@ -1,4 +1,6 @@
 // These tests run the real server and the real viewer together, on a simulated machine.
+import file_details
+import io
 import net
 import tasks
 import server/scenarios {
@@ -419,5 +421,80 @@ test "a withdrawal in the middle of a listing hides none of the other movies" {
     )
     expect listed.exit_code == 0
       and listed.stdout.lines().map(one => one.cut(':').0).join(" ") == left
+  })
+}
+
+const short = film("a", 8000)
+const short_options = "--slot 100ms --segment-bytes 1000"
+const short_listing = "a: 4 channels, a wait of up to 390ms\n"
+
+fn expect_whole(movie: Film) {
+  viewer = start_watching(movie.title)
+  expect viewer.wait_for_exit(1m) == 0 and viewer.stdout_bytes() == movie.contents
+}
+
+fn expect_refusal(title: Str, reason: Str) {
+  refused = run_watch(title)
+  expect refused.exit_code == 1 and refused.stdout == "" and refused.stderr.contains(reason)
+}
+
+test "a movie whose file is deleted or renamed is still on offer, by the title that it had" {
+  other = film("b", 8000, seed: 1)
+  with_server([short, other], short_options, () => {
+    since = scenarios.checkpoint()
+    io.remove("movies/a")
+    io.rename("movies/b", "movies/c")
+    expect run_watch()
+      == CommandResult { stdout: "{short_listing}b: 4 channels, a wait of up to 390ms\n" }
+
+    for movie in [short, other] { expect_whole(movie) }
+    expect_refusal("c", "there's no such movie")
+
+    // The machine's log has a line from each of the three viewers, and none from the server.
+    expect since.log_lines() is [first, second, "error: there's no such movie"]
+      and first.starts_with("starts in")
+      and second.starts_with("starts in")
+  })
+}
+
+test "a link to nothing is left out, and one that leads out of the folder stops the start" {
+  with_server([short], short_options, () => {
+    file_details.make_symlink("nothing", "movies/broken")
+    start([])
+    expect run_watch() == CommandResult { stdout: short_listing }
+
+    kill()
+    scenarios.write_file("outside", short.contents)
+    file_details.make_symlink("../outside", "movies/linked")
+    ended = run_command("--listen 127.0.0.1:8090 --movies movies {short_options}")
+    expect ended.exit_code == 1 and not ended.stdout.contains("listening")
+  })
+}
+
+test "a viewer that isn't at the box's address can list the movies, and can't watch one" {
+  with_server([short], "{short_options} --box {box_address}", () => {
+    expect run_watch() == CommandResult { stdout: short_listing }
+    expect_refusal("a", "only the distribution box may subscribe")
+  })
+}
+
+test "a viewer is refused while four others are subscribed, until one of them leaves" {
+  with_server([short], short_options, () => {
+    var others = List.filled_by(4, _ => dial())
+    for edit other in others { expect other.ask(:subscribe) is :subscribed(_) }
+    expect_refusal("a", "there are too many subscriptions")
+
+    expect others[0].ask(:unsubscribe) == :unsubscribed
+    expect_whole(short)
+  })
+}
+
+test "with no server, a withdrawal gives up after five seconds" {
+  with_server([short], short_options, () => {
+    kill()
+    began = Clock.monotonic()
+    ended = run_watch("--withdraw a")
+    expect ended.exit_code == 1 and ended.stderr.contains("the server doesn't answer")
+    expect 5s <= Clock.monotonic() - began < 5500ms
   })
 }
