@@ -69,31 +69,21 @@ pub table Refusal | code: u8 | message: Str {
   too_many_boxes  | 3        | "there are too many subscriptions"
 }
 
-// Part of a segment, which begins `offset` bytes into it.
-pub data Piece {
-  run: u32,
-  slot: u64,
-  channel: u16,
-  movie: u16,
-  segment: u32,
-  segment_size: u32,
-  segment_checksum: u32,
-  offset: u32,
-  bytes: List<u8>,
+// What a piece or a spare says of its whole segment.
+pub data Label { size: u32, checksum: u32 }
+
+pub fn Label.fits(self, bytes: [u8]) -> Bool {
+  bytes.size == @size and crc.crc32(0, bytes) == @checksum
 }
 
+// Says which segment a piece or a spare belongs to, and when and where that's on the air.
+pub data Header { run: u32, slot: u64, channel: u16, movie: u16, segment: u32, label: Label }
+
+// Part of a segment, which begins `offset` bytes into it.
+pub data Piece { header: Header, offset: u32, bytes: List<u8> }
+
 // One of a segment's spare pieces, which are numbered from 0. repair.stet makes their bytes.
-pub data Spare {
-  run: u32,
-  slot: u64,
-  channel: u16,
-  movie: u16,
-  segment: u32,
-  segment_size: u32,
-  segment_checksum: u32,
-  number: u32,
-  bytes: List<u8>,
-}
+pub data Spare { header: Header, number: u32, bytes: List<u8> }
 
 // The datagram is damaged, or isn't of the kind that was expected.
 pub data Malformed {}
@@ -205,71 +195,54 @@ fn read_reply(kind: Kind, edit fields: Cursor) -> Reply {
   Reply { id, answer }
 }
 
-pub fn Piece.encode(self) -> List<u8> {
-  var body = List<u8>()
-  body.put_be32(@run)
-  body.put_be64(@slot)
-  body.put_be16(@channel)
-  body.put_be16(@movie)
-  body.put_be32(@segment)
-  body.put_be32(@segment_size)
-  body.put_be32(@segment_checksum)
-  body.put_be32(@offset)
-  body.extend(@bytes)
-  seal(:piece, body)
-}
+pub fn Piece.encode(self) -> List<u8> { encode_part(:piece, @header, @offset, @bytes) }
+
+pub fn Spare.encode(self) -> List<u8> { encode_part(:spare, @header, @number, @bytes) }
 
 pub fn decode_piece(datagram: [u8]) -> Piece? {
-  if checked_kind(datagram) != :piece { return none }
-  var fields = fields_of(datagram)
-  read_piece(edit fields) catch _ { none }
-}
-
-fn read_piece(edit fields: Cursor) -> Piece {
-  Piece {
-    run: fields.be32(),
-    slot: fields.be64(),
-    channel: fields.be16(),
-    movie: fields.be16(),
-    segment: fields.be32(),
-    segment_size: fields.be32(),
-    segment_checksum: fields.be32(),
-    offset: fields.be32(),
-    bytes: fields.bytes(fields.remaining()),
-  }
-}
-
-pub fn Spare.encode(self) -> List<u8> {
-  var body = List<u8>()
-  body.put_be32(@run)
-  body.put_be64(@slot)
-  body.put_be16(@channel)
-  body.put_be16(@movie)
-  body.put_be32(@segment)
-  body.put_be32(@segment_size)
-  body.put_be32(@segment_checksum)
-  body.put_be32(@number)
-  body.extend(@bytes)
-  seal(:spare, body)
+  (header, offset, bytes) = try decode_part(:piece, datagram)
+  Piece { header, offset, bytes }
 }
 
 pub fn decode_spare(datagram: [u8]) -> Spare? {
-  if checked_kind(datagram) != :spare { return none }
-  var fields = fields_of(datagram)
-  read_spare(edit fields) catch _ { none }
+  (header, number, bytes) = try decode_part(:spare, datagram)
+  Spare { header, number, bytes }
 }
 
-fn read_spare(edit fields: Cursor) -> Spare {
-  Spare {
+// Pieces and spares are laid out alike. `position` is a piece's offset, or a spare's number.
+fn encode_part(kind: Kind, header: Header, position: u32, bytes: [u8]) -> List<u8> {
+  var body = List<u8>()
+  put_header(edit body, header)
+  body.put_be32(position)
+  body.extend(bytes)
+  seal(kind, body)
+}
+
+// Returns the header, the position and the bytes, or none unless the datagram is of that kind.
+fn decode_part(kind: Kind, datagram: [u8]) -> (Header, u32, [u8])? {
+  if checked_kind(datagram) != kind { return none }
+  var fields = fields_of(datagram)
+  (read_header(edit fields), fields.be32(), fields.bytes(fields.remaining())) catch _ { none }
+}
+
+fn put_header(edit body: List<u8>, header: Header) {
+  body.put_be32(header.run)
+  body.put_be64(header.slot)
+  body.put_be16(header.channel)
+  body.put_be16(header.movie)
+  body.put_be32(header.segment)
+  body.put_be32(header.label.size)
+  body.put_be32(header.label.checksum)
+}
+
+fn read_header(edit fields: Cursor) -> Header {
+  Header {
     run: fields.be32(),
     slot: fields.be64(),
     channel: fields.be16(),
     movie: fields.be16(),
     segment: fields.be32(),
-    segment_size: fields.be32(),
-    segment_checksum: fields.be32(),
-    number: fields.be32(),
-    bytes: fields.bytes(fields.remaining()),
+    label: Label { size: fields.be32(), checksum: fields.be32() },
   }
 }
 

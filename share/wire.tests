@@ -85,37 +85,24 @@ test "replies are laid out as PROTOCOL.md says" {
   expect answering(:refused(:too_many_boxes)) == from_hex("434d fe 00000001 03 4866164c")
 }
 
-test "a piece is laid out as PROTOCOL.md says" {
-  piece = Piece {
-    run: 1,
-    slot: 2,
-    channel: 3,
-    movie: 4,
-    segment: 5,
-    segment_size: 6,
-    segment_checksum: 7,
-    offset: 8,
-    bytes: [9],
-  }
+const sample_header = Header {
+  run: 1,
+  slot: 2,
+  channel: 3,
+  movie: 4,
+  segment: 5,
+  label: Label { size: 6, checksum: 7 },
+}
 
+test "a piece is laid out as PROTOCOL.md says" {
+  piece = Piece { header: sample_header, offset: 8, bytes: [9] }
   expect piece.encode()
     == from_hex("434d 40 00000001 0000000000000002 0003 0004")
       + from_hex("00000005 00000006 00000007 00000008 09 513c742d")
 }
 
 test "a spare is laid out as PROTOCOL.md says" {
-  spare = Spare {
-    run: 1,
-    slot: 2,
-    channel: 3,
-    movie: 4,
-    segment: 5,
-    segment_size: 6,
-    segment_checksum: 7,
-    number: 8,
-    bytes: [9],
-  }
-
+  spare = Spare { header: sample_header, number: 8, bytes: [9] }
   expect spare.encode()
     == from_hex("434d 41 00000001 0000000000000002 0003 0004")
       + from_hex("00000005 00000006 00000007 00000008 09 75be251b")

@@ -159,7 +159,8 @@ fn played(ticket: Ticket, issued_at_ms: Int, heard: [Heard]) -> List<u8> {
     for step in 0..leg.segment_count {
       plays_at_ms = issued_at_ms + ticket.wait_ms + Int(leg.first_segment + step) * ticket.slot_ms
       for one in heard {
-        is_mine = one.piece.channel == leg.channel and one.piece.slot == ticket.start_slot + step
+        is_mine = one.piece.header.channel == leg.channel
+          and one.piece.header.slot == ticket.start_slot + step
         if is_mine and one.at_ms < plays_at_ms { movie.extend(one.piece.bytes) }
       }
     }
@@ -215,8 +216,9 @@ test "a plan still works after its movie has lost a channel" {
 
     heard = listen("box", 45s, renews_with: token)
     expect played(ticket, issued_at_ms, heard) == titanic.contents
-    expect heard.first_where(one => one.piece.channel == 4 and one.piece.movie == 0)?.piece.slot
-      == 64
+    expect heard.first_where(
+      one => one.piece.header.channel == 4 and one.piece.header.movie == 0
+    )?.piece.header.slot == 64
     expect channels_of(0) == 3 and channels_of(1) == 2
   })
 }
@@ -227,12 +229,12 @@ test "each channel carries one checked segment in each slot" {
     heard = listen("box", 20500ms)
     expect heard.size == 20 * 5
     for at, one in heard {
-      piece = one.piece
-      expect piece.run == lease.run and Int(piece.slot) == at / 5 and piece.channel == at % 5
-      movie = if piece.movie == 0 { jaws } else { titanic }
-      expect piece.bytes == movie.contents[Int(piece.segment) * 100..].first_items(100)
-      expect piece.segment_size == piece.bytes.size
-      expect piece.segment_checksum == crc.crc32(0, piece.bytes)
+      Piece { header, bytes, .. } = one.piece
+      expect header.run == lease.run and Int(header.slot) == at / 5 and header.channel == at % 5
+      movie = if header.movie == 0 { jaws } else { titanic }
+      expect bytes == movie.contents[Int(header.segment) * 100..].first_items(100)
+      expect header.label.size == bytes.size
+      expect header.label.checksum == crc.crc32(0, bytes)
     }
   })
 }
@@ -244,7 +246,9 @@ test "a segment that's damaged on disk is never sent, and the others still are" 
     scenarios.main_host().edit_disk(disk => disk.files["movies/titanic"] = damaged)
 
     expect ask("box", :subscribe) is :subscribed(_)
-    segments = listen("box", 25s).filter(one => one.piece.movie == 1).map(one => one.piece.segment)
+    segments = listen("box", 25s)
+      .filter(one => one.piece.header.movie == 1)
+      .map(one => one.piece.header.segment)
     expect segments.has(1) and not segments.has(2) and segments.has(3)
   })
 }
@@ -265,7 +269,7 @@ test "the stream stops when the box unsubscribes, or its lease lapses" {
     expect ask("leaves", :unsubscribe) == :unsubscribed
 
     // Slot 29 goes on the air 30 seconds after the start, just before the lease lapses.
-    expect listen("vanishes", 1m).last()?.piece.slot == 29
+    expect listen("vanishes", 1m).last()?.piece.header.slot == 29
     expect listen("leaves", 1s).is_empty()
   })
 }

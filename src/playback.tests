@@ -4,7 +4,7 @@ import sim
 import tasks
 import server/scenarios { checkpoint, main_host }
 import /share/repair
-import /share/wire { Answer, Piece, Question, Spare, Ticket }
+import /share/wire { Answer, Header, Label, Piece, Question, Spare, Ticket }
 import /testing/scene { Film, dial, film, with_abc, with_program, with_server }
 import ./main
 import ./pace
@@ -61,8 +61,8 @@ fn Cabin.received(self, heard: [Heard]) -> List<List<Heard>> {
     expect leg.first_segment == segments.size
     var steps = List.filled(leg.segment_count, List<Heard>())
     for one in heard {
-      step = Int(one.piece.slot) - Int(@ticket.start_slot)
-      is_mine = one.piece.channel == leg.channel and 0 <= step < leg.segment_count
+      step = Int(one.piece.header.slot) - Int(@ticket.start_slot)
+      is_mine = one.piece.header.channel == leg.channel and 0 <= step < leg.segment_count
       if is_mine and one.at > @told_at { steps[step].push(one) }
     }
 
@@ -87,7 +87,7 @@ fn Cabin.expect_to_watch(self, heard: [Heard]) {
 fn Cabin.most_bytes_held(self, segments: [List<Heard>]) -> Int {
   var changes = List<(MonotonicTime, Int)>(), held = 0, most = 0
   for number, pieces in segments {
-    size = Int(pieces[0].piece.segment_size)
+    size = Int(pieces[0].piece.header.label.size)
     changes.push((pieces[0].at, size))
     changes.push((@plays_at(number + 1), -size))
   }
@@ -305,13 +305,16 @@ fn sail(voyage: [Craze]) -> (List<Heard>, List<Cabin>) {
 fn handovers(heard: [Heard]) -> List<Heard> {
   var latest = Map<u16, Piece>(), found = List<Heard>()
   for one in heard {
-    before = latest.put(one.piece.channel, one.piece) else continue
-    if before.movie != one.piece.movie { found.push(one) }
+    before = latest.put(one.piece.header.channel, one.piece) else continue
+    if before.header.movie != one.piece.header.movie { found.push(one) }
 
     // No channel carries two segments in one slot, or goes back to an earlier slot.
-    is_same_segment = before.movie == one.piece.movie and before.segment == one.piece.segment
-    expect before.slot < one.piece.slot
-      or (before.slot == one.piece.slot and is_same_segment and before.offset < one.piece.offset)
+    is_same_segment = before.header.movie == one.piece.header.movie
+      and before.header.segment == one.piece.header.segment
+    expect before.header.slot < one.piece.header.slot
+      or (before.header.slot == one.piece.header.slot
+        and is_same_segment
+        and before.offset < one.piece.offset)
   }
 
   found
@@ -370,7 +373,7 @@ test "the box keeps its subscription, and a plan holds, while cabins flood the s
     })
 
     cabin.expect_to_watch(heard)
-    expect every slot in 0..13 { heard.any(one => one.piece.slot == slot) }
+    expect every slot in 0..13 { heard.any(one => one.piece.header.slot == slot) }
   })
 }
 
@@ -534,18 +537,12 @@ test "spares follow their segment's pieces, and together they're spread over nin
 
     pieces = aired[..4].filter_map(one => wire.decode_piece(one.datagram))
     expect pieces.flat_map(piece => piece.bytes) == feature.contents
+    first = pieces[0].header
+    label = Label { size: 5600, checksum: first.label.checksum }
+    header = Header { run: first.run, slot: 0, channel: 0, movie: 0, segment: 0, label }
     for number, bytes in repair.spares_for(feature.contents, 2) {
-      expect wire.decode_spare(aired[4 + number].datagram) == Spare {
-        run: pieces[0].run,
-        slot: 0,
-        channel: 0,
-        movie: 0,
-        segment: 0,
-        segment_size: 5600,
-        segment_checksum: pieces[0].segment_checksum,
-        number: u32(number),
-        bytes,
-      }
+      expect wire.decode_spare(aired[4 + number].datagram)
+        == Spare { header, number: u32(number), bytes }
     }
   })
 }
@@ -561,9 +558,12 @@ test "every segment has its own spares, a silent channel has none, and without r
     // Two of the channels are silent for two slots each.
     expect firsts.size == 20 and spares.size == 18 * full + 2 * last
     for piece in firsts {
-      own = spares.filter(spare => spare.slot == piece.slot and spare.channel == piece.channel)
-      expect own.map(spare => spare.segment)
-        == List.filled(if piece.segment == 5 { last } else { full }, piece.segment)
+      own = spares.filter(
+        spare => spare.header.slot == piece.header.slot
+          and spare.header.channel == piece.header.channel
+      )
+      expect own.map(spare => spare.header.segment)
+        == List.filled(if piece.header.segment == 5 { last } else { full }, piece.header.segment)
     }
   })
 }
@@ -580,10 +580,13 @@ fn Cabin.most_bytes_held_with(self, aired: [Aired]) -> Int {
   spares = aired.filter_map(one => wire.decode_spare(one.datagram))
   var heard = List<Heard>()
   for one in aired {
-    piece = wire.decode_piece(one.datagram) else continue
-    own = spares.filter(spare => spare.slot == piece.slot and spare.channel == piece.channel)
-    segment_size = piece.segment_size + u32(own.sum(spare => spare.bytes.size))
-    heard.push(Heard { at: one.at, piece: Piece { ..piece, segment_size } })
+    var piece = wire.decode_piece(one.datagram) else continue
+    own = spares.filter(
+      spare => spare.header.slot == piece.header.slot
+        and spare.header.channel == piece.header.channel
+    )
+    piece.header.label.size += u32(own.sum(spare => spare.bytes.size))
+    heard.push(Heard { at: one.at, piece })
   }
 
   @most_bytes_held(@received(heard))
@@ -659,11 +662,11 @@ test "a channel that the remaining movie can't use falls silent, and has no spar
     aired = record(slots: 10)
     pieces = aired.filter_map(one => wire.decode_piece(one.datagram))
     spares = aired.filter_map(one => wire.decode_spare(one.datagram))
-    channels = Set.of(pieces.map(piece => piece.channel))
-    expect channels.size == 7 and pieces.all(piece => piece.movie == 2)
-    expect spares.all(spare => spare.movie == 2 and channels.has(spare.channel))
+    channels = Set.of(pieces.map(piece => piece.header.channel))
+    expect channels.size == 7 and pieces.all(piece => piece.header.movie == 2)
+    expect spares.all(spare => spare.header.movie == 2 and channels.has(spare.header.channel))
     for channel in channels {
-      expect spares.count(spare => spare.channel == channel) == 10 * spares_each
+      expect spares.count(spare => spare.header.channel == channel) == 10 * spares_each
     }
   })
 }
@@ -678,9 +681,10 @@ fn try_to_join(wanted: Film, number: u16) -> Cabin? {
 }
 
 fn Cabin.still_needs(self, piece: Piece) -> Bool {
-  @ticket.movie == piece.movie
+  @ticket.movie == piece.header.movie
     and @ticket.legs.any(
-      leg => leg.channel == piece.channel and piece.slot < @ticket.start_slot + leg.segment_count
+      leg => leg.channel == piece.header.channel
+        and piece.header.slot < @ticket.start_slot + leg.segment_count
     )
 }
 
@@ -734,7 +738,7 @@ fn check_rushes(rushes: [Rush]) {
 
     // Two slots after its withdrawal, a movie is only on the channels that a plan still needs.
     for one in heard {
-      if withdrawn_at.get(one.piece.movie) is some(at) and one.at > at + 10s {
+      if withdrawn_at.get(one.piece.header.movie) is some(at) and one.at > at + 10s {
         expect cabins.any(cabin => cabin.still_needs(one.piece))
       }
     }

@@ -3,7 +3,7 @@ import net
 import shared_state
 import tasks
 import /share/repair { Strength }
-import /share/wire { Piece, Spare }
+import /share/wire { Header, Label, Piece, Spare }
 import ./carousel { Airing, Lineup }
 import ./library { Movie, Segment }
 import ./pace
@@ -128,35 +128,24 @@ fn Cue.piece_count(self) -> Size { repair.piece_count(@segment.bytes.size) }
 
 // The pieces go first, and then the spares. Returns none once they have all gone.
 fn Cue.datagram(self, run: u32, round: Size) -> List<u8>? {
-  if round < @piece_count() { return @piece(run, round * wire.max_piece_size).encode() }
-  number = round - @piece_count()
-  if number < @spares.size { @spare(run, number).encode() } else { none }
-}
-
-fn Cue.piece(self, run: u32, offset: Size) -> Piece {
-  Piece {
-    run,
-    slot: u64(@slot),
-    channel: u16(@channel),
-    movie: u16(@airing.movie),
-    segment: u32(@airing.segment),
-    segment_size: u32(@segment.bytes.size),
-    segment_checksum: @segment.checksum,
-    offset: u32(offset),
-    bytes: @segment.bytes[offset..].first_items(wire.max_piece_size),
+  header = @header(run)
+  if round < @piece_count() {
+    offset = round * wire.max_piece_size
+    bytes = @segment.bytes[offset..].first_items(wire.max_piece_size)
+    return Piece { header, offset: u32(offset), bytes }.encode()
   }
+
+  number = round - @piece_count()
+  Spare { header, number: u32(number), bytes: try @spares.get(number) }.encode()
 }
 
-fn Cue.spare(self, run: u32, number: Size) -> Spare {
-  Spare {
+fn Cue.header(self, run: u32) -> Header {
+  Header {
     run,
     slot: u64(@slot),
     channel: u16(@channel),
     movie: u16(@airing.movie),
     segment: u32(@airing.segment),
-    segment_size: u32(@segment.bytes.size),
-    segment_checksum: @segment.checksum,
-    number: u32(number),
-    bytes: @spares[number],
+    label: Label { size: u32(@segment.bytes.size), checksum: @segment.checksum },
   }
 }

@@ -1,7 +1,7 @@
 // Follows a plan, and puts its pieces back together into the movie's segments.
 import crc
-import /share/wire { Piece, Spare, Ticket }
-import ./spares { Label, Spares }
+import /share/wire { Header, Label, Piece, Spare, Ticket }
+import ./spares { Spares }
 
 type Assembly { label: Label, parts: Map<u32, List<u8>> = Map(), filled: Size = 0 }
 
@@ -43,13 +43,13 @@ pub fn Receiver.is_done(self) -> Bool {
 
 // Pieces may come twice or out of order. Those that the plan doesn't call for are dropped.
 pub fn Receiver.accept(edit self, piece: Piece, now: MonotonicTime) {
-  if piece.run != @ticket.run { return }
-  @latest_slot = piece.slot
+  header = piece.header
+  if header.run != @ticket.run { return }
+  @latest_slot = header.slot
   @latest_at = now
-  if not @is_awaited(piece.slot, piece.channel, piece.movie, piece.segment) { return }
+  if not @is_awaited(header) { return }
 
-  label = Label { size: piece.segment_size, checksum: piece.segment_checksum }
-  edit assembly = @assemblies.get_or_insert(piece.segment, Assembly { label })
+  edit assembly = @assemblies.get_or_insert(header.segment, Assembly { label: header.label })
   if assembly.parts.has(piece.offset) { return }
   assembly.parts[piece.offset] = piece.bytes
   assembly.filled += piece.bytes.size
@@ -58,18 +58,20 @@ pub fn Receiver.accept(edit self, piece: Piece, now: MonotonicTime) {
 pub fn Receiver.accept_spare(edit self, spare: Spare) {
   // Whatever it holds, it touches neither the pieces nor the count of slots.
   claim identical(self, Receiver { ..old self, spares: @spares })
-  claim if spare.run != @ticket.run { identical(self, old self) }
+  claim if spare.header.run != @ticket.run { identical(self, old self) }
 
-  if spare.run != @ticket.run or @has_arrived(spare.segment) { return }
-  if not @is_awaited(spare.slot, spare.channel, spare.movie, spare.segment) { return }
-  @spares.get_or_insert(spare.segment, spares.new()).add(spare)
+  header = spare.header
+  if header.run != @ticket.run or @has_arrived(header.segment) { return }
+  if not @is_awaited(header) { return }
+  @spares.get_or_insert(header.segment, spares.new()).add(spare)
 }
 
 // The server didn't answer for this long. So it was held up or has gone, and no slot went by.
 pub fn Receiver.wait_longer(edit self, time: Duration) { @latest_at += time }
 
 // The plan calls for that segment there and then, and it's still to be shown.
-fn Receiver.is_awaited(self, slot: u64, channel: u16, movie: u16, segment: u32) -> Bool {
+fn Receiver.is_awaited(self, header: Header) -> Bool {
+  Header { slot, channel, movie, segment, .. } = header
   step = @slots_since_start(slot)
   segment >= @next_segment
     and movie == @ticket.movie

@@ -14,19 +14,14 @@ const ticket = Ticket {
   ],
 }
 
+fn label_of(bytes: [u8]) -> Label {
+  Label { size: u32(bytes.size), checksum: crc.crc32(0, bytes) }
+}
+
 // Returns the two halves of a segment.
 fn halves(slot: u64, channel: u16, segment: u32, text: Str) -> List<Piece> {
-  [u32(0), 2].map(offset => Piece {
-    run: 1,
-    slot,
-    channel,
-    movie: 2,
-    segment,
-    segment_size: 4,
-    segment_checksum: crc.crc32(0, text),
-    offset,
-    bytes: text.bytes[offset..offset + 2],
-  })
+  header = Header { run: 1, slot, channel, movie: 2, segment, label: label_of(text) }
+  [u32(0), 2].map(offset => Piece { header, offset, bytes: text.bytes[offset..offset + 2] })
 }
 
 fn stream() -> List<Piece> {
@@ -92,39 +87,31 @@ test "a damaged segment is never shown" {
 test "a piece that the plan doesn't call for is dropped" {
   wrong = halves(10, 7, 0, "nope")[0]
   stray = each(
-    Piece { ..wrong, run: 9, slot: 99 },
-    Piece { ..wrong, movie: 9 },
-    Piece { ..wrong, channel: 3 },
-    Piece { ..wrong, slot: 9 },
-    Piece { ..wrong, segment: 1 },
+    Header { ..wrong.header, run: 9, slot: 99 },
+    Header { ..wrong.header, movie: 9 },
+    Header { ..wrong.header, channel: 3 },
+    Header { ..wrong.header, slot: 9 },
+    Header { ..wrong.header, segment: 1 },
   )
-  expect shown([stray] + stream()) == "once upon time "
+  expect shown([Piece { ..wrong, header: stray }] + stream()) == "once upon time "
+}
+
+fn first_header(bytes: [u8]) -> Header {
+  Header { run: 1, slot: 10, channel: 7, movie: 2, segment: 0, label: label_of(bytes) }
 }
 
 // Returns segment 0's pieces, as the server cuts them.
 fn pieces_of(bytes: [u8]) -> List<Piece> {
   List.filled_by(bytes.size.ceil_div(1400), at => Piece {
-    ..stream()[0],
-    segment_size: u32(bytes.size),
-    segment_checksum: crc.crc32(0, bytes),
+    header: first_header(bytes),
     offset: u32(at * 1400),
     bytes: bytes[at * 1400..].first_items(1400),
   })
 }
 
 fn spares_of(bytes: [u8]) -> List<Spare> {
-  made = repair.spares_for(bytes, 4)
-  List.filled_by(made.size, number => Spare {
-    run: 1,
-    slot: 10,
-    channel: 7,
-    movie: 2,
-    segment: 0,
-    segment_size: u32(bytes.size),
-    segment_checksum: crc.crc32(0, bytes),
-    number: u32(number),
-    bytes: made[number],
-  })
+  (header, made) = (first_header(bytes), repair.spares_for(bytes, 4))
+  List.filled_by(made.size, number => Spare { header, number: u32(number), bytes: made[number] })
 }
 
 // It has six pieces and four spares.
@@ -178,14 +165,14 @@ test "a spare that the plan doesn't call for, or that's from another run, is dro
   expect outcomes([good], pieces_of(opening)[1..]) == [:rebuilt(opening)]
 
   stray = each(
-    Spare { ..good, run: 9 },
-    Spare { ..good, movie: 9 },
-    Spare { ..good, channel: 3 },
-    Spare { ..good, slot: 9 },
-    Spare { ..good, slot: 99 },
-    Spare { ..good, segment: 1 },
+    Header { ..good.header, run: 9 },
+    Header { ..good.header, movie: 9 },
+    Header { ..good.header, channel: 3 },
+    Header { ..good.header, slot: 9 },
+    Header { ..good.header, slot: 99 },
+    Header { ..good.header, segment: 1 },
   )
-  expect outcomes([stray], pieces_of(opening)[1..]) == []
+  expect outcomes([Spare { ..good, header: stray }], pieces_of(opening)[1..]) == []
 }
 
 type Fault = byte(u16) | size(u32) | checksum(u32) | number(u8) | slot(u64) | cut(u16) | substitute
@@ -193,10 +180,10 @@ type Fault = byte(u16) | size(u32) | checksum(u32) | number(u8) | slot(u64) | cu
 fn spoil(take spare: Spare, fault: Fault) -> Spare {
   match fault {
     :byte(at) => spare.bytes[at % 1400] ^= 1
-    :size(size) => spare.segment_size = size
-    :checksum(checksum) => spare.segment_checksum = checksum
+    :size(size) => spare.header.label.size = size
+    :checksum(checksum) => spare.header.label.checksum = checksum
     :number(number) => spare.number = number
-    :slot(slot) => spare.slot = slot
+    :slot(slot) => spare.header.slot = slot
     :cut(size) => spare.bytes.truncate(size)
     :substitute => return spares_of("nope")[0]
   }

@@ -1,14 +1,6 @@
 // The spares that a cabin holds for one segment. Any of them may be wrong.
-import crc
 import /share/repair
-import /share/wire { Spare }
-
-// What a piece or a spare says of its whole segment.
-pub data Label { size: u32, checksum: u32 }
-
-pub fn Label.fits(self, bytes: [u8]) -> Bool {
-  bytes.size == @size and crc.crc32(0, bytes) == @checksum
-}
+import /share/wire { Label, Spare }
 
 // Spares are kept apart by their labels, so that one with a wrong label displaces no other.
 pub type Spares { piles: Map<Label, Pile> = Map() }
@@ -19,8 +11,7 @@ type Pile { by_number: Map<u32, List<u8>> = Map(), tried_with: Int = 0, has_fail
 pub fn new() -> Spares { Spares {} }
 
 pub fn Spares.add(edit self, spare: Spare) {
-  label = Label { size: spare.segment_size, checksum: spare.segment_checksum }
-  edit pile = @piles.get_or_insert(label, Pile {})
+  edit pile = @piles.get_or_insert(spare.header.label, Pile {})
   if not pile.by_number.has(spare.number) { pile.by_number[spare.number] = spare.bytes }
 }
 

@@ -13,12 +13,17 @@ data Passing { segment: Int, place: Int, spare: Spare?, datagram: List<u8> }
 
 fn identify(datagram: [u8]) -> Passing? {
   if wire.decode_piece(datagram) is some(piece) {
-    return Passing { segment: piece.segment, place: piece.offset / 1400, spare: none, datagram }
+    return Passing {
+      segment: piece.header.segment,
+      place: piece.offset / 1400,
+      spare: none,
+      datagram,
+    }
   }
 
   spare = try wire.decode_spare(datagram)
-  place = Int(spare.segment_size).ceil_div(1400) + spare.number
-  Passing { segment: spare.segment, place, spare, datagram }
+  place = Int(spare.header.label.size).ceil_div(1400) + spare.number
+  Passing { segment: spare.header.segment, place, spare, datagram }
 }
 
 // - `lost`: the segment and the place of each datagram that's lost, whenever it's sent.
