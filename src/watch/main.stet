@@ -11,7 +11,8 @@ import settings
 import tasks
 import /share/wire { Lease, Listing, Ticket }
 import ./line { Line }
-import ./receiver
+import ./receiver { Outcome, Receiver }
+import ./renewals { Renewals, retry_interval }
 
 // Writes a movie to standard output as it arrives. With no title, it lists the movies.
 data Options {
@@ -88,15 +89,15 @@ fn watch(server: settings.Peer, cabin: u16, title: Str) {
   // The queue keeps a slow player from holding up the listening. Writing to a file blocks a whole
   // core, so that's done on core 1, while this one listens.
   with Screen = Queue.new<List<u8>>(tasks.unlimited) {
-    (_, lost_count) = tasks.all(
+    (_, tally) = tasks.all(
       () => cores.each(2, core => if core == 1 { write_segments() }),
       () => {
-        count = tune_in(server, cabin, title)
+        counted = tune_in(server, cabin, title)
         queue.close(screen)
-        count
+        counted
       },
     )
-    if lost_count > 0 { fail error.other("segments lost: {lost_count}") }
+    if tally.lost > 0 { fail error.other("segments lost: {tally.lost}") }
   }
 }
 
@@ -104,20 +105,28 @@ fn write_segments() {
   while queue.pop(screen) is :ok(bytes) { io.write_stdout(bytes) }
 }
 
-// Subscribes for as long as it takes to get the movie, and returns how many segments were lost.
-fn tune_in(server: settings.Peer, cabin: u16, title: Str) -> Size {
-  var line = line.connect(server.host, server.port), repaired_count = 0
+// How many segments didn't come whole.
+data Tally { repaired: Int = 0, lost: Int = 0 }
+
+// Subscribes for as long as it takes to get the movie.
+fn tune_in(server: settings.Peer, cabin: u16, title: Str) -> Tally {
+  var line = line.connect(server.host, server.port), tally = Tally {}
   :subscribed(lease) = line.ask(:subscribe) else fail wrong_answer()
-  lost_count = {
+  failure: error.Error? = {
     ticket = ask_for_plan(edit line, cabin, title)
-    listen(edit line, lease, ticket, edit repaired_count, bytes => { _ = queue.put(screen, bytes) })
+    listen(edit line, lease, ticket, outcome => {
+      tally.count(outcome)
+      show(outcome)
+    })
+
+    none
   } catch e {
-    sign_off(edit line, repaired_count)
-    fail e
+    e
   }
 
-  sign_off(edit line, repaired_count)
-  lost_count
+  sign_off(edit line, tally)
+  if failure is some(e) { fail e }
+  tally
 }
 
 fn ask_for_plan(edit line: Line, cabin: u16, title: Str) -> Ticket {
@@ -128,79 +137,74 @@ fn ask_for_plan(edit line: Line, cabin: u16, title: Str) -> Ticket {
   ticket
 }
 
+fn Tally.count(edit self, outcome: Outcome) {
+  match outcome {
+    :whole(_) => {}
+    :rebuilt(_) => @repaired += 1
+    :lost(_) => @lost += 1
+  }
+}
+
+fn show(take outcome: Outcome) {
+  match take outcome {
+    :whole(bytes) | :rebuilt(bytes) => _ = queue.put(screen, bytes)
+    :lost(segment) => Log.line("segment {segment} was lost")
+  }
+}
+
 // If the player has gone, this task has been canceled.
-fn sign_off(edit line: Line, repaired_count: Int) {
-  if repaired_count > 0 { Log.line("segments repaired: {repaired_count}") }
+fn sign_off(edit line: Line, tally: Tally) {
+  if tally.repaired > 0 { Log.line("segments repaired: {tally.repaired}") }
   as_cleanup(() => line.send(:unsubscribe))
 }
 
-// A renewal is repeated this often until it's answered. The tries outlast a hold-up of 30 seconds,
-// with a few left over for a new token or a lost datagram.
-const retry_interval = 1s
-const max_renewal_tries = 35
-
-// Shows each segment in order, and returns how many were lost.
-fn listen(
-  edit line: Line,
-  lease: Lease,
-  ticket: Ticket,
-  edit repaired_count: Int,
-  show: fn(take List<u8>),
-) -> Size {
-  renewal_interval = Duration.from_ms(lease.duration_ms) / 3
-  var renews_at = Clock.monotonic() + renewal_interval, unanswered_count = 0
-  var receiver = receiver.new(ticket, Clock.monotonic()), lost_count = 0
+// Follows the plan, and hands over each segment's outcome in order. Fails if the server restarts or
+// goes.
+fn listen(edit line: Line, lease: Lease, ticket: Ticket, hand_over: fn(take Outcome)) {
+  var renewals = renewals.new(lease, ticket.run, Clock.monotonic())
+  var receiver = receiver.new(ticket, Clock.monotonic())
 
   // The plan's first pieces may have overtaken it.
   var datagrams = line.take_backlog()
   while not receiver.is_done() and not tasks.is_canceled() {
     now = Clock.monotonic()
     for datagram in datagrams {
-      match wire.decode_reply(datagram)?.answer {
-        some(:token(token)) => line.use_token(token)
-        some(:subscribed(renewed)) => {
-          if renewed.run != ticket.run { fail error.other("the server has restarted") }
-          renews_at = now + renewal_interval
-          unanswered_count = 0
-        }
-        else => if wire.decode_piece(datagram) is some(piece) {
-          receiver.accept(piece, now)
-        } else if wire.decode_spare(datagram) is some(spare) {
-          receiver.accept_spare(spare)
-        }
-      }
+      dispatch(datagram, now, edit line, edit renewals, edit receiver)
     }
 
-    if now >= renews_at {
-      if unanswered_count == max_renewal_tries { fail error.other("the server has gone") }
-      if unanswered_count > 0 { receiver.wait_longer(retry_interval) }
-      line.send(:subscribe)
-      renews_at = now + retry_interval
-      unanswered_count += 1
+    if now >= renewals.due_at {
+      if renewals.is_unanswered() { receiver.excuse_silence(retry_interval) }
+      renewals.send(edit line, now)
     }
 
-    // When a leg ends, thousands of segments may be ready at once. The socket would overflow long
-    // before they were all shown, so it's emptied after each one.
-    datagrams = if receiver.next_outcome(now) is some(outcome) {
-      match outcome {
-        :whole(bytes) => show(bytes)
-        :rebuilt(bytes) => {
-          show(bytes)
-          repaired_count += 1
-        }
-        :lost(segment) => {
-          Log.line("segment {segment} was lost")
-          lost_count += 1
-        }
-      }
+    if receiver.next_outcome(now) is some(outcome) {
+      hand_over(outcome)
 
-      line.take_backlog()
-    } else if line.receive(min(receiver.wakes_at(now) else renews_at, renews_at)) is some(one) {
-      [one]
+      // When a leg ends, thousands of segments may be ready at once. The socket would overflow long
+      // before they were all handed over, so it's emptied after each one.
+      datagrams = line.take_backlog()
     } else {
-      []
+      deadline = min(receiver.wakes_at(now) else renewals.due_at, renewals.due_at)
+      datagrams = if line.receive(deadline) is some(datagram) { [datagram] } else { [] }
     }
   }
+}
 
-  lost_count
+// Gives a datagram to the part of the viewer that it's for, or drops it.
+fn dispatch(
+  datagram: [u8],
+  now: MonotonicTime,
+  edit line: Line,
+  edit renewals: Renewals,
+  edit receiver: Receiver,
+) {
+  match wire.decode_reply(datagram)?.answer {
+    some(:token(token)) => line.use_token(token)
+    some(:subscribed(lease)) => renewals.confirm(lease, now)
+    else => if wire.decode_piece(datagram) is some(piece) {
+      receiver.accept(piece, now)
+    } else if wire.decode_spare(datagram) is some(spare) {
+      receiver.accept_spare(spare)
+    }
+  }
 }

@@ -182,15 +182,16 @@ fn expect_to_keep_up(segment_count: Size, joins_after: Duration) {
   movie = titanic.contents[..segment_count * 50]
   with_one_movie(movie, "--slot 100ms --segment-bytes 50", () => {
     wait(joins_after)
-    var box = dial(), shown = List<u8>(), repaired_count = 0
+    var box = dial(), shown = List<u8>()
     :subscribed(lease) = box.ask(:subscribe) else panic("not subscribed")
     :plan(ticket) = box.ask(:plan(1, "titanic")) else panic("no plan")
-    lost_count = listen(edit box, lease, ticket, edit repaired_count, bytes => {
+    listen(edit box, lease, ticket, outcome => {
+      :whole(bytes) = outcome else panic("a segment didn't come whole")
       _ = tasks.sleep(50ms)
       shown.append(bytes)
     })
 
-    expect lost_count == 0 and shown == movie
+    expect shown == movie
   })
 }
 

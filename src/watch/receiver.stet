@@ -17,9 +17,11 @@ const max_lateness = 200ms
 // the spares wait until this long before the segment plays.
 const last_call = 50ms
 
-// `latest_slot` was on the air at `latest_at`, going by the last piece, or at first by the ticket.
-// Spares have no say in that, or a wrong one could make a segment overdue. `wait_longer` puts it
-// off.
+// - `latest_slot`: the slot of the last piece that was heard, or at first the plan's first slot.
+// - `silence_counts_from`: when `patience` starts to run. That's when that piece was heard, or at
+//   first when the wait ends, plus any silence that has been excused since.
+//
+// Spares have no say in either, or a wrong one could make a segment overdue.
 pub type Receiver {
   ticket: Ticket,
   wait_ends: MonotonicTime,
@@ -27,14 +29,14 @@ pub type Receiver {
   spares: Map<Int, Spares> = Map(),
   next_segment: Size = 0,
   latest_slot: u64,
-  latest_at: MonotonicTime,
+  silence_counts_from: MonotonicTime,
 }
 
 pub type Outcome = whole(List<u8>) | rebuilt(List<u8>) | lost(segment: Size)
 
 pub fn new(take ticket: Ticket, now: MonotonicTime) -> Receiver {
   wait_ends = now + Duration.from_ms(ticket.wait_ms)
-  Receiver { wait_ends, latest_slot: ticket.start_slot, latest_at: wait_ends, ticket }
+  Receiver { wait_ends, latest_slot: ticket.start_slot, silence_counts_from: wait_ends, ticket }
 }
 
 pub fn Receiver.is_done(self) -> Bool {
@@ -46,7 +48,7 @@ pub fn Receiver.accept(edit self, piece: Piece, now: MonotonicTime) {
   header = piece.header
   if header.run != @ticket.run { return }
   @latest_slot = header.slot
-  @latest_at = now
+  @silence_counts_from = now
   if not @is_awaited(header) { return }
 
   edit assembly = @assemblies.get_or_insert(header.segment, Assembly { label: header.label })
@@ -67,7 +69,7 @@ pub fn Receiver.accept_spare(edit self, spare: Spare) {
 }
 
 // The server didn't answer for this long. So it was held up or has gone, and no slot went by.
-pub fn Receiver.wait_longer(edit self, time: Duration) { @latest_at += time }
+pub fn Receiver.excuse_silence(edit self, time: Duration) { @silence_counts_from += time }
 
 // The plan calls for that segment there and then, and it's still to be shown.
 fn Receiver.is_awaited(self, header: Header) -> Bool {
@@ -112,7 +114,7 @@ pub fn Receiver.next_outcome(edit self, now: MonotonicTime) -> Outcome? {
   // that began 200 ms later than that, or nothing has been heard for over 30 seconds.
   claim if result is some(:lost(_)) and not (old self).has_arrived(next) {
     (@latest_slot - (@ticket.start_slot + next + 1)) * @ticket.slot_ms >= 200
-      or now - @latest_at > 30s
+      or now - @silence_counts_from > 30s
   }
 
   if @is_done() { return none }
@@ -161,7 +163,7 @@ pub fn Receiver.wakes_at(self, asked_at: MonotonicTime) -> MonotonicTime? {
 fn Receiver.is_overdue(self, segment: Size, now: MonotonicTime) -> Bool {
   slots_left = segment + 1 - @slots_since_start(@latest_slot)
   ms_left = slots_left * @ticket.slot_ms + max(Int(@ticket.slot_ms), max_lateness.ms())
-  ms_left <= 0 or (now - @latest_at - patience).ms() > ms_left
+  ms_left <= 0 or (now - @silence_counts_from - patience).ms() > ms_left
 }
 
 fn Assembly.checked_bytes(self) -> List<u8>? {
