@@ -12,6 +12,7 @@ import tasks
 import /share/repair { Strength }
 import ./cut { SegmentSize }
 import ./desk
+import ./lease_clock
 import ./library { Movie }
 import ./pace { SlotLength }
 import ./station { ChannelCount, MaxWait, Settings, Shared, Station }
@@ -76,7 +77,18 @@ fn serve(socket: net.Socket, movies: [Movie], settings: Settings) -> Bool {
 
   tasks.cancel_when(
     () => desk.serve(socket, movies, settings),
-    () => transmitter.run(socket, movies, settings),
+    () => tasks.cancel_when(
+      () => transmitter.run(socket, movies, settings),
+      keep_lease_clock_going,
+    ),
   )
   tasks.is_canceled()
+}
+
+// The leases' clock takes a server that doesn't check in to be held up. So without this task it
+// would stop, and no subscription would ever lapse.
+fn keep_lease_clock_going() {
+  while tasks.sleep(lease_clock.check_in_interval) is :woke {
+    shared_state.change(Shared, (state, _) => state.check_in(Clock.monotonic()))
+  }
 }

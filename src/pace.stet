@@ -8,11 +8,6 @@ const max_catch_up = 100ms
 // How much longer than the pieces a ticket may take to reach its cabin.
 const max_ticket_delay = 100ms
 
-// A hold-up between two jobs doesn't put the timetable off, and they can be a minute apart. So the
-// server also checks in this often, and was held up if it's away for longer than `max_absence`.
-pub const check_in_interval = 1s
-const max_absence = 2s
-
 pub type SlotLength = Duration
   where 10ms <= it <= 1m and it == it.round_down(1ms), "must be whole milliseconds, from 10ms to 1m"
 
@@ -34,15 +29,11 @@ pub fn lag_slots(slot_length: SlotLength) -> Size {
 // - `slot_began`: when the slot that's on the air was due to begin.
 // - `due`: how far into that slot the transmitter's next job is due.
 // - `put_off`: how far the timetable has been put off in all.
-// - `checked_in`: the timetable's time at the last check-in.
-// - `missed`: how much of the timetable's time the server has been held up for.
 pub type Pace {
   pub readonly slot_length: SlotLength,
   pub readonly slot_began: MonotonicTime,
   pub readonly due: Duration,
   pub readonly put_off: Duration = 0s,
-  checked_in: MonotonicTime,
-  missed: Duration = 0s,
 }
   claim 0s <= @due <= @slot_length
 
@@ -70,7 +61,7 @@ pub spec fn Pace.follows(self, earlier: Pace, step: Duration) -> Bool {
 
 // The next slot is due at once.
 pub fn new(slot_length: SlotLength, now: MonotonicTime) -> Pace {
-  Pace { slot_length, slot_began: now - slot_length, due: slot_length, checked_in: now }
+  Pace { slot_length, slot_began: now - slot_length, due: slot_length }
 }
 
 // Notes that the last job is done, and returns how long to wait for one of the slot's rounds of
@@ -110,23 +101,11 @@ pub fn Pace.keep_up(edit self, now: MonotonicTime) {
   }
 }
 
-// Returns the time on a clock that stands still while the server is held up.
-pub fn Pace.running_time(self, now: MonotonicTime) -> MonotonicTime {
-  min(@timetable_time(now), @checked_in + max_absence) - @missed
+// Returns how far the timetable has got, which is `now` less all that it has been put off by. It
+// can't get past a job that hasn't been done, so it stands still while one is overdue.
+pub fn Pace.timetable_time(self, now: MonotonicTime) -> MonotonicTime {
+  min(now, @due_at()) - @put_off
 }
-
-pub fn Pace.check_in(edit self, now: MonotonicTime) {
-  // The running time carries on from where it was, and no hold-up can add over two seconds to it.
-  claim @running_time(now) == (old self).running_time(now)
-  claim every later: MonotonicTime { @running_time(later) <= @running_time(now) + 2s }
-
-  time = @timetable_time(now)
-  @missed += max(time - @checked_in - max_absence, 0s)
-  @checked_in = time
-}
-
-// This one only stands still while a job is overdue.
-fn Pace.timetable_time(self, now: MonotonicTime) -> MonotonicTime { min(now, @due_at()) - @put_off }
 
 // When the transmitter's next job is due.
 pub fn Pace.due_at(self) -> MonotonicTime { @slot_began + @due }

@@ -6,6 +6,7 @@ import shared_state { SharedState, Visitor }
 import /share/repair { Strength }
 import ./carousel { Carousel, Lineup }
 import ./cut { Cut }
+import ./lease_clock { LeaseClock }
 import ./library { Movie }
 import ./pace { Pace, SlotLength }
 import ./plan { Plan }
@@ -51,6 +52,7 @@ pub type Station {
   pub readonly cuts: List<Cut>,
   pub readonly carousel: Carousel,
   subscriptions: Subscriptions,
+  lease_clock: LeaseClock,
   pub readonly pace: Pace,
   popularity: Popularity,
   least_shares: List<Size>,
@@ -136,6 +138,7 @@ pub fn new(movies: [Movie], settings: Settings, now: MonotonicTime) -> Station {
     cuts: movies.map(movie => movie.cut),
     carousel: carousel.new(timetables, first_shares, settings.channel_count, max_gap),
     subscriptions: subscriptions.new(),
+    lease_clock: lease_clock.new(now),
     pace: pace.new(settings.slot_length, now),
     popularity: popularity.new(),
     least_shares,
@@ -195,8 +198,6 @@ pub fn Station.until_next_slot(edit self, now: MonotonicTime) -> Duration {
 
   @pace.until_next_slot(now)
 }
-
-pub fn Station.check_in(edit self, now: MonotonicTime) { @pace.check_in(now) }
 
 fn Station.divide_channels(edit self, now: MonotonicTime) {
   viewers = @popularity.viewers(@shares.size, now)
@@ -300,14 +301,18 @@ pub fn Station.longest_wait(self, movie: Size) -> Duration {
   @settings.longest_wait(@carousel.timetables[movie].gap(@channels_of(movie)))
 }
 
-// Returns false if there's no room. Leases are timed by the pace's clock, since the server can't
-// hear a renewal while it's held up.
+// Tells the leases' clock that the server isn't being held up.
+pub fn Station.check_in(edit self, now: MonotonicTime) { @lease_clock.check_in(@pace, now) }
+
+fn Station.lease_time(self, now: MonotonicTime) -> MonotonicTime { @lease_clock.time(@pace, now) }
+
+// Returns false if there's no room.
 pub fn Station.subscribe(edit self, caller: net.Peer, now: MonotonicTime) -> Bool {
-  spec time = (old @pace).running_time(now)
+  spec time = (old @lease_clock).time(old @pace, now)
   claim if (old @subscriptions).is_live(caller, time) { result }
   claim @subscriptions.keeps_others(old @subscriptions, caller, time)
 
-  @subscriptions.add(caller, @pace.running_time(now))
+  @subscriptions.add(caller, @lease_time(now))
 }
 
 pub fn Station.unsubscribe(edit self, caller: net.Peer) {
@@ -321,12 +326,12 @@ pub fn Station.unsubscribe(edit self, caller: net.Peer) {
 
 pub fn Station.subscribers(self, now: MonotonicTime) -> List<net.Peer> {
   claim every caller: net.Peer {
-    result.has(caller) == @subscriptions.is_live(caller, @pace.running_time(now))
+    result.has(caller) == @subscriptions.is_live(caller, @lease_clock.time(@pace, now))
   }
 
-  @subscriptions.current(@pace.running_time(now))
+  @subscriptions.current(@lease_time(now))
 }
 
 pub fn Station.is_box_awaited(self, now: MonotonicTime) -> Bool {
-  @subscriptions.is_box_awaited(@pace.running_time(now))
+  @subscriptions.is_box_awaited(@lease_time(now))
 }

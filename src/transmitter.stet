@@ -6,7 +6,6 @@ import /share/repair { Strength }
 import /share/wire { Header, Label, Piece, Spare }
 import ./carousel { Airing, Lineup }
 import ./library { Movie, Segment }
-import ./pace
 import ./station { Settings, Shared, Station }
 
 // A segment that has been read and checked, with its spares and its place in the timetable.
@@ -14,16 +13,6 @@ data Cue { slot: Size, channel: Size, airing: Airing, segment: Segment, spares: 
 
 // Returns once it's canceled.
 pub fn run(socket: net.Socket, movies: [Movie], settings: Settings) {
-  tasks.cancel_when(() => send_slots(socket, movies, settings), keep_checking_in)
-}
-
-fn keep_checking_in() {
-  while tasks.sleep(pace.check_in_interval) is :woke {
-    shared_state.change(Shared, (state, _) => state.check_in(Clock.monotonic()))
-  }
-}
-
-fn send_slots(socket: net.Socket, movies: [Movie], settings: Settings) {
   var on_air = List<Cue>(), logged = 0s
   while not tasks.is_canceled() {
     lineup = shared_state.change(Shared, (state, _) => state.begin_slot(Clock.monotonic()))
