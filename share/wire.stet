@@ -30,8 +30,9 @@ table Kind     | code: u8 {
 pub data Request { id: u32, token: u64, question: Question }
 pub data Reply { id: u32, answer: Answer }
 
+// A `place` counts only the movies on offer, whereas a movie's number never changes.
 pub type Question =
-  | listing(movie: u16)
+  | listing(place: u16)
   | plan(cabin: u16, title: Text)
   | subscribe
   | unsubscribe
@@ -63,10 +64,10 @@ pub data Leg { channel: u16, first_segment: u32, segment_count: u32 }
 
 pub data Lease { run: u32, channel_count: u16, duration_ms: u32 }
 
-pub table Refusal | code: u8 | message: Str {
-  no_such_movie   | 1        | "there's no such movie"
-  not_the_box     | 2        | "only the distribution box may subscribe"
-  too_many_boxes  | 3        | "there are too many subscriptions"
+pub table Refusal | code: u8 {
+  no_such_movie   | 1
+  not_the_box     | 2
+  too_many_boxes  | 3
 }
 
 // What a piece or a spare says of its whole segment.
@@ -93,8 +94,8 @@ pub fn Request.encode(self) -> List<u8> {
   body.put_be32(@id)
   body.put_be64(@token)
   kind: Kind = match @question {
-    :listing(movie) => {
-      body.put_be16(movie)
+    :listing(place) => {
+      body.put_be16(place)
       :ask_listing
     }
     :plan(cabin, title) => {

@@ -100,7 +100,7 @@ fn Desk.answer(self, sender: net.Peer, request: Request, now: MonotonicTime) -> 
   }
 
   match request.question {
-    :listing(movie) => @listing(movie)
+    :listing(place) => @listing(place)
     :plan(cabin, title) => @plan(cabin, title, now)
     :subscribe => @subscribe(sender, endpoint.address, now)
     :unsubscribe => {
@@ -111,7 +111,6 @@ fn Desk.answer(self, sender: net.Peer, request: Request, now: MonotonicTime) -> 
   }
 }
 
-// `place` counts only the movies on offer, whereas a movie's number never changes.
 fn Desk.listing(self, place: Size) -> Answer {
   shared_state.read(Shared, state => {
     on_offer = state.on_offer()

@@ -180,8 +180,8 @@ test "a cabin that follows its plan gets the whole movie in time" {
   })
 }
 
-fn channels_of(movie: u16) -> u8 {
-  :listing(listing) = ask("cabin", :listing(movie)) else panic("no listing")
+fn channels_of(place: u16) -> u8 {
+  :listing(listing) = ask("cabin", :listing(place)) else panic("no listing")
   listing.channels
 }
 

@@ -3,7 +3,7 @@ import error
 import net
 import sockets { Datagrams }
 import tasks
-import /share/wire { Answer, Question, Request }
+import /share/wire { Answer, Question, Refusal, Request }
 
 const max_attempts = 5
 const reply_timeout = 1s
@@ -39,8 +39,15 @@ pub fn connect(host: Host, port: net.Port) -> Line {
 // Fails if the server refuses.
 pub fn Line.ask(edit self, question: Question) -> Answer {
   answer = @answer_to(question)
-  if answer is :refused(refusal) { fail error.other("{refusal.message}") }
+  if answer is :refused(refusal) { fail error.other("{explain(refusal, question)}") }
   answer
+}
+
+table explain(refusal: Refusal, question: Question) -> Str {
+  :no_such_movie  | _            => "there's no such movie"
+  :not_the_box    | :withdraw(_) => "only the distribution box may withdraw a movie"
+  :not_the_box    | _            => "only the distribution box may subscribe"
+  :too_many_boxes | _            => "there are too many subscriptions"
 }
 
 // The answer may be a refusal. Pieces that overtake it are kept for `take_backlog`.

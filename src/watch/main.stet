@@ -44,12 +44,7 @@ fn main() {
 fn wrong_answer() -> error.Error { error.other("the server's answer doesn't fit the question") }
 
 fn withdraw(edit line: Line, title: Str) {
-  match line.answer_to(:withdraw(title)) {
-    :withdrawn => {}
-    :refused(:not_the_box) => fail error.other("only the distribution box may withdraw a movie")
-    :refused(refusal) => fail error.other("{refusal.message}")
-    else => fail wrong_answer()
-  }
+  :withdrawn = line.ask(:withdraw(title)) else fail wrong_answer()
 }
 
 fn list_movies(edit line: Line) {
