@@ -242,7 +242,7 @@ spec fn delivers(lineup: Lineup, plan: Plan, leg: Leg) -> Bool {
 }
 
 fn Carousel.airing_on(self, channel: Channel) -> Airing? {
-  if @is_spare(channel) { return none }
+  if @is_free(channel) { return none }
   Duty { movie, layer } = try channel.duty
   Airing { movie, segment: try @timetables[movie].segment_at(layer, @slot) }
 }
@@ -265,21 +265,21 @@ pub fn Carousel.reassign(edit self, shares: [Size]) {
   }
 }
 
-// Returns false if there's no channel to spare yet.
+// Returns false if no channel is free yet.
 fn Carousel.add_layer(edit self, movie: Size) -> Bool {
   require movie < @layers.size and 1 <= @layers[movie].size < @timetables[movie].max_depth()
 
   // A channel that still has this duty can be taken back even while it's booked.
   duty = Duty { movie, layer: @layers[movie].size }
   number = @channels.find_where(channel => channel.duty == duty)
-    else @channels.find_where(channel => @is_spare(channel))
+    else @channels.find_where(channel => @is_free(channel))
     else return false
   @channels[number].duty = duty
   @layers[movie].push(number)
   true
 }
 
-fn Carousel.is_spare(self, channel: Channel) -> Bool {
+fn Carousel.is_free(self, channel: Channel) -> Bool {
   is_in_use = channel.duty is some(duty) and duty.layer < @layers[duty.movie].size
   not is_in_use and channel.booked_until <= @slot
 }

@@ -1,6 +1,9 @@
 // How the channels are divided among the movies.
 import ./timetable { Timetable }
 
+// The share of a movie that has been withdrawn. Every movie on offer has at least one channel.
+pub const withdrawn: Size = 0
+
 // Returns the fewest channels with which the movie starts at least once in every `max_gap` slots,
 // or none if no number of them is enough.
 pub fn least(timetable: Timetable, max_gap: Int) -> Size? {
@@ -12,10 +15,9 @@ pub fn least(timetable: Timetable, max_gap: Int) -> Size? {
   1 + try timetable.gaps.find_where(gap => gap <= max_gap)
 }
 
-// Gives each movie its `least` share, and then each spare channel to the movie whose viewers it
+// Gives each movie its `least` share, and then each free channel to the movie whose viewers it
 // saves the most waiting. A further channel always saves less than the one before it, so no other
-// division has a smaller total wait. A movie whose least share is 0 has been withdrawn, and gets
-// none.
+// division has a smaller total wait. A movie whose least share is `withdrawn` gets none.
 pub fn divide(
   timetables: [Timetable],
   least_shares: [Size],
@@ -30,11 +32,12 @@ pub fn divide(
     least_shares[movie] <= share <= timetables[movie].max_depth()
   }
 
-  claim every movie, share in result { (share == 0) == (least_shares[movie] == 0) }
+  // A withdrawn movie gets no channel, and every other gets some.
+  claim every movie, share in result { (share == 0) == (least_shares[movie] == withdrawn) }
 
   // A channel is left idle only if no movie can use it.
   claim result.sum() == channel_count
-    or every movie, share in result { share == 0 or share == timetables[movie].max_depth() }
+    or every movie, share in result { share == withdrawn or share == timetables[movie].max_depth() }
 
   var shares = copy least_shares
   for _ in shares.sum()..channel_count {
@@ -50,18 +53,18 @@ pub fn divide(
 fn most_deserving(timetables: [Timetable], shares: [Size], viewers: [Size]) -> Size? {
   require shares.size == timetables.size
   claim if result is none {
-    every movie, share in shares { share == 0 or share == timetables[movie].max_depth() }
+    every movie, share in shares { share == withdrawn or share == timetables[movie].max_depth() }
   }
 
   var best: Size? = none, best_saving = 0
   for movie, share in shares {
     invariant if best is none {
       best_saving == 0 and every full in 0..movie {
-        shares[full] == 0 or shares[full] == timetables[full].max_depth()
+        shares[full] == withdrawn or shares[full] == timetables[full].max_depth()
       }
     }
 
-    if share == 0 or share == timetables[movie].max_depth() { continue }
+    if share == withdrawn or share == timetables[movie].max_depth() { continue }
     saving = (viewers[movie] + 1) * timetables[movie].gap(share + 1)
     if saving > best_saving {
       best = movie

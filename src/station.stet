@@ -226,8 +226,8 @@ pub fn Station.withdraw(edit self, movie: Size) -> Bool {
 
   if not @offers(movie) { return false }
   @carousel.withdraw(movie)
-  @least_shares[movie] = 0
-  @shares[movie] = 0
+  @least_shares[movie] = shares.withdrawn
+  @shares[movie] = shares.withdrawn
 
   // This is left for the next slot, or a burst of withdrawals could hold up the pieces.
   @is_division_due = true
