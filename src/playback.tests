@@ -4,7 +4,9 @@ import sim
 import tasks
 import server/scenarios { checkpoint, main_host }
 import /share/repair
-import /share/wire { Answer, Header, Label, Piece, Question, Spare, Ticket }
+import /share/wire { Answer, Header, Label, Question, Ticket }
+import /testing/box { Heard, record, with_box }
+import /testing/cabin { Cabin, join, try_to_join }
 import /testing/scene { Film, dial, film, with_abc, with_program, with_server }
 import ./main
 import ./pace
@@ -13,92 +15,6 @@ import ./watch/line { Line }
 with scenarios
 
 fn pass(time: Duration) { _ = tasks.sleep(time) }
-
-data Heard { at: MonotonicTime, piece: Piece }
-
-// Runs the scene while the box listens, for that long, and returns what the box heard.
-fn with_box<T: Owned>(duration: Duration, scene: concurrent fn() -> T) -> (List<Heard>, T) {
-  var box = dial()
-  expect box.ask(:subscribe) is :subscribed(_)
-  tasks.all(() => listen(edit box, Clock.monotonic() + duration), () => scene())
-}
-
-// It renews the subscription every ten seconds.
-fn listen(edit box: Line, end: MonotonicTime) -> List<Heard> {
-  var heard = List<Heard>()
-  while Clock.monotonic() < end {
-    renews_at = min(Clock.monotonic() + 10s, end)
-    while box.receive(renews_at) is some(datagram) {
-      if wire.decode_reply(datagram)?.answer is some(:token(token)) { box.use_token(token) }
-      if wire.decode_piece(datagram) is some(piece) {
-        heard.push(Heard { at: Clock.monotonic(), piece })
-      }
-    }
-
-    box.send(:subscribe)
-  }
-
-  heard
-}
-
-// A cabin that has been given its plan. It's written from PROTOCOL.md's words.
-data Cabin { film: Film, ticket: Ticket, told_at: MonotonicTime }
-
-fn join(wanted: Film, number: u16 = 1) -> Cabin {
-  var cabin = dial()
-  :plan(ticket) = cabin.ask(:plan(number, wanted.title)) else panic("no plan")
-  Cabin { film: wanted, ticket, told_at: Clock.monotonic() }
-}
-
-fn Cabin.plays_at(self, segment: Int) -> MonotonicTime {
-  @told_at + Duration.from_ms(@ticket.wait_ms + segment * @ticket.slot_ms)
-}
-
-// Returns the pieces of each segment in turn. The cabin tunes in when it's told its plan.
-fn Cabin.received(self, heard: [Heard]) -> List<List<Heard>> {
-  var segments = List<List<Heard>>()
-  for leg in @ticket.legs {
-    expect leg.first_segment == segments.size
-    var steps = List.filled(leg.segment_count, List<Heard>())
-    for one in heard {
-      step = Int(one.piece.header.slot) - Int(@ticket.start_slot)
-      is_mine = one.piece.header.channel == leg.channel and 0 <= step < leg.segment_count
-      if is_mine and one.at > @told_at { steps[step].push(one) }
-    }
-
-    segments.append(steps)
-  }
-
-  segments
-}
-
-// The whole movie comes, each piece before its segment has to play, and the buffer is enough.
-fn Cabin.expect_to_watch(self, heard: [Heard]) {
-  segments = @received(heard)
-  expect segments.join([]).flat_map(one => one.piece.bytes) == @film.contents
-  for number, pieces in segments {
-    for one in pieces { expect one.at - @plays_at(number) < 0s }
-  }
-
-  expect @most_bytes_held(segments) <= @ticket.buffer_bytes
-}
-
-// A segment takes up all of its room from when its first piece comes until it has been played.
-fn Cabin.most_bytes_held(self, segments: [List<Heard>]) -> Int {
-  var changes = List<(MonotonicTime, Int)>(), held = 0, most = 0
-  for number, pieces in segments {
-    size = Int(pieces[0].piece.header.label.size)
-    changes.push((pieces[0].at, size))
-    changes.push((@plays_at(number + 1), -size))
-  }
-
-  for (_, change) in changes.sorted() {
-    held += change
-    most = max(most, held)
-  }
-
-  most
-}
 
 // It has five segments of ten pieces, and a sixth of two.
 const poseidon = film("poseidon", 71_500)
@@ -133,7 +49,7 @@ test "the buffer is enough, with less than a segment to spare, however the movie
       cabin.expect_to_watch(heard)
 
       // It's for the cabin whose ticket is slowest to arrive.
-      slowest = Cabin { ..cabin, told_at: cabin.told_at + 100ms }
+      slowest = cabin.delayed_by(100ms)
       slowest.expect_to_watch(heard)
       expect cabin.ticket.buffer_bytes < slowest.most_bytes_held(slowest.received(heard)) + 100
       expect cabin.ticket.buffer_bytes <= feature.contents.size
@@ -145,7 +61,7 @@ test "the buffer is enough for a cabin whose ticket took a millisecond longer th
   feature = film("feature", 1600)
   with_server([feature], "--segment-bytes 100", () => {
     (heard, cabin) = with_box(25s, () => join(feature))
-    Cabin { ..cabin, told_at: cabin.told_at + 1ms }.expect_to_watch(heard)
+    cabin.delayed_by(1ms).expect_to_watch(heard)
   })
 }
 
@@ -184,7 +100,7 @@ test "a hold-up just before a slot's last piece is logged, and delays the movie 
     since = checkpoint()
     (heard, cabin) = watch_through_hold_up(1s, ahead: 195ms, lasts: 250ms)
     expect since.log_lines().size == 1 and since.was_logged("put the timetable off by 245ms")
-    Cabin { ..cabin, told_at: cabin.told_at + 245ms }.expect_to_watch(heard)
+    cabin.delayed_by(245ms).expect_to_watch(heard)
   })
 }
 
@@ -236,7 +152,7 @@ test "a disk that's too slow puts the timetable off, and nothing is skipped" {
     })
 
     expect since.log_lines().size == 1 and since.was_logged("put the timetable off")
-    expect cabin.received(heard).join([]).flat_map(one => one.piece.bytes) == poseidon.contents
+    cabin.expect_to_miss_nothing(heard)
   })
 }
 
@@ -303,18 +219,17 @@ fn sail(voyage: [Craze]) -> (List<Heard>, List<Cabin>) {
 
 // Returns the pieces with which a channel went to another movie.
 fn handovers(heard: [Heard]) -> List<Heard> {
-  var latest = Map<u16, Piece>(), found = List<Heard>()
+  var latest = Map<u16, (Header, u32)>(), found = List<Heard>()
   for one in heard {
-    before = latest.put(one.piece.header.channel, one.piece) else continue
-    if before.header.movie != one.piece.header.movie { found.push(one) }
+    :piece(offset) = one.part else continue
+    header = one.header
+    (before, offset_before) = latest.put(header.channel, (header, offset)) else continue
+    if before.movie != header.movie { found.push(one) }
 
     // No channel carries two segments in one slot, or goes back to an earlier slot.
-    is_same_segment = before.header.movie == one.piece.header.movie
-      and before.header.segment == one.piece.header.segment
-    expect before.header.slot < one.piece.header.slot
-      or (before.header.slot == one.piece.header.slot
-        and is_same_segment
-        and before.offset < one.piece.offset)
+    is_same_segment = before.movie == header.movie and before.segment == header.segment
+    expect before.slot < header.slot
+      or (before.slot == header.slot and is_same_segment and offset_before < offset)
   }
 
   found
@@ -373,7 +288,7 @@ test "the box keeps its subscription, and a plan holds, while cabins flood the s
     })
 
     cabin.expect_to_watch(heard)
-    expect every slot in 0..13 { heard.any(one => one.piece.header.slot == slot) }
+    expect every slot in 0..13 { heard.any(one => one.header.slot == slot) }
   })
 }
 
@@ -485,7 +400,7 @@ test "whatever a box sends in a burst, its last word decides whether it's sent t
 test "a hold-up that's longer than a lease skips nothing, if the box went on renewing" {
   with_poseidon(1s, () => {
     (heard, cabin) = watch_through_hold_up(1s, ahead: each(1s, 500ms, 100ms), lasts: 45s)
-    expect cabin.received(heard).join([]).flat_map(one => one.piece.bytes) == poseidon.contents
+    cabin.expect_to_miss_nothing(heard)
   })
 }
 
@@ -514,35 +429,22 @@ test "a hold-up while the server has nothing to send doesn't use up a lease" {
   })
 }
 
-data Aired { at: MonotonicTime, datagram: List<u8> }
-
-// Subscribes before slot 0, and returns all that comes until the end of that many slots of 1 s.
-fn record(slots: Int) -> List<Aired> {
-  var box = dial(), aired = List<Aired>()
-  expect box.ask(:subscribe) is :subscribed(_)
-  var end = Clock.monotonic() + 1s
-  while box.receive(end) is some(datagram) {
-    aired.push(Aired { at: Clock.monotonic(), datagram })
-    end = aired[0].at + 1s * slots - 1ms
-  }
-
-  aired
-}
-
 test "spares follow their segment's pieces, and together they're spread over nine tenths of a slot" {
   feature = film("feature", 5600)
   with_server([feature], "--repair 2", () => {
-    aired = record(slots: 1)
-    expect aired.map(one => (one.at - aired[0].at).ms()) == [0, 150, 300, 450, 600, 750]
+    heard = record(slots: 1)
+    expect heard.map(one => (one.at - heard[0].at).ms()) == [0, 150, 300, 450, 600, 750]
 
-    pieces = aired[..4].filter_map(one => wire.decode_piece(one.datagram))
+    (pieces, spares) = (heard[..4], heard[4..])
+    expect pieces.all(one => one.is_piece())
     expect pieces.flat_map(piece => piece.bytes) == feature.contents
+
     first = pieces[0].header
     label = Label { size: 5600, checksum: first.label.checksum }
     header = Header { run: first.run, slot: 0, channel: 0, movie: 0, segment: 0, label }
     for number, bytes in repair.spares_for(feature.contents, 2) {
-      expect wire.decode_spare(aired[4 + number].datagram)
-        == Spare { header, number: u32(number), bytes }
+      spare = spares[number]
+      expect spare.header == header and spare.part == :spare(u32(number)) and spare.bytes == bytes
     }
   })
 }
@@ -550,20 +452,16 @@ test "spares follow their segment's pieces, and together they're spread over nin
 test "every segment has its own spares, a silent channel has none, and without repair none has" {
   (option, full, last) = each(("--repair 3", 3, 2), ("--repair 0", 0, 0), ("", 0, 0))
   with_server([poseidon], "--segment-bytes 14000 --channels 3 {option}", () => {
-    aired = record(slots: 8)
-    firsts =
-      aired.filter_map(one => wire.decode_piece(one.datagram)).filter(piece => piece.offset == 0)
-    spares = aired.filter_map(one => wire.decode_spare(one.datagram))
+    heard = record(slots: 8)
+    firsts = heard.filter(one => one.part == :piece(0)).map(one => one.header)
+    spares = heard.filter(one => one.is_spare()).map(one => one.header)
 
     // Two of the channels are silent for two slots each.
     expect firsts.size == 20 and spares.size == 18 * full + 2 * last
     for piece in firsts {
-      own = spares.filter(
-        spare => spare.header.slot == piece.header.slot
-          and spare.header.channel == piece.header.channel
-      )
-      expect own.map(spare => spare.header.segment)
-        == List.filled(if piece.header.segment == 5 { last } else { full }, piece.header.segment)
+      own = spares.filter(spare => spare.slot == piece.slot and spare.channel == piece.channel)
+      expect own.map(spare => spare.segment)
+        == List.filled(if piece.segment == 5 { last } else { full }, piece.segment)
     }
   })
 }
@@ -571,31 +469,14 @@ test "every segment has its own spares, a silent channel has none, and without r
 test "with --repair 16, spares add under 12% to a channel's bytes" {
   (option, bytes) = each(("--repair 16", 536_986), ("", 513_962))
   with_server([film("feature", 500_000)], option, () => {
-    expect record(slots: 1).sum(one => one.datagram.size) == bytes and bytes <= 575_637
+    expect record(slots: 1).sum(one => one.datagram_size) == bytes and bytes <= 575_637
   })
-}
-
-// The cabin keeps each spare from when its segment's first piece comes until that has been played.
-fn Cabin.most_bytes_held_with(self, aired: [Aired]) -> Int {
-  spares = aired.filter_map(one => wire.decode_spare(one.datagram))
-  var heard = List<Heard>()
-  for one in aired {
-    var piece = wire.decode_piece(one.datagram) else continue
-    own = spares.filter(
-      spare => spare.header.slot == piece.header.slot
-        and spare.header.channel == piece.header.channel
-    )
-    piece.header.label.size += u32(own.sum(spare => spare.bytes.size))
-    heard.push(Heard { at: one.at, piece })
-  }
-
-  @most_bytes_held(@received(heard))
 }
 
 test "the buffer is enough for the spares too, with less than a segment and its spares left over" {
   feature = film("feature", each(1, 4200, 4201, 30_000, 33_600))
   with_server([feature], "--segment-bytes 4200 --channels {each(1, 4)} --repair 16", () => {
-    (aired, cabins) = tasks.all(
+    (heard, cabins) = tasks.all(
       () => record(slots: 28),
       () => List.filled_by(8, _ => {
         pass(1s)
@@ -604,7 +485,8 @@ test "the buffer is enough for the spares too, with less than a segment and its 
     )
 
     for cabin in cabins {
-      held = Cabin { ..cabin, told_at: cabin.told_at + 100ms }.most_bytes_held_with(aired)
+      slowest = cabin.delayed_by(100ms)
+      held = slowest.most_bytes_held(slowest.received(heard))
       expect held <= cabin.ticket.buffer_bytes < held + 8400
     }
   })
@@ -659,33 +541,16 @@ test "a channel that the remaining movie can't use falls silent, and has no spar
       and listing.channels == 7
       and listing.longest_wait_ms == 3000
 
-    aired = record(slots: 10)
-    pieces = aired.filter_map(one => wire.decode_piece(one.datagram))
-    spares = aired.filter_map(one => wire.decode_spare(one.datagram))
-    channels = Set.of(pieces.map(piece => piece.header.channel))
-    expect channels.size == 7 and pieces.all(piece => piece.header.movie == 2)
-    expect spares.all(spare => spare.header.movie == 2 and channels.has(spare.header.channel))
+    heard = record(slots: 10)
+    pieces = heard.filter(one => one.is_piece()).map(one => one.header)
+    spares = heard.filter(one => one.is_spare()).map(one => one.header)
+    channels = Set.of(pieces.map(piece => piece.channel))
+    expect channels.size == 7 and pieces.all(piece => piece.movie == 2)
+    expect spares.all(spare => spare.movie == 2 and channels.has(spare.channel))
     for channel in channels {
-      expect spares.count(spare => spare.header.channel == channel) == 10 * spares_each
+      expect spares.count(spare => spare.channel == channel) == 10 * spares_each
     }
   })
-}
-
-// Returns none if the cabin is refused.
-fn try_to_join(wanted: Film, number: u16) -> Cabin? {
-  var cabin = dial()
-  answer = cabin.answer_to(:plan(number, wanted.title))
-  if answer == :refused(:no_such_movie) { return none }
-  :plan(ticket) = answer else panic("no plan")
-  Cabin { film: wanted, ticket, told_at: Clock.monotonic() }
-}
-
-fn Cabin.still_needs(self, piece: Piece) -> Bool {
-  @ticket.movie == piece.header.movie
-    and @ticket.legs.any(
-      leg => leg.channel == piece.header.channel
-        and piece.header.slot < @ticket.start_slot + leg.segment_count
-    )
 }
 
 // After a pause, four cabins ask for a movie at once. Meanwhile, two senders at the box may
@@ -738,8 +603,8 @@ fn check_rushes(rushes: [Rush]) {
 
     // Two slots after its withdrawal, a movie is only on the channels that a plan still needs.
     for one in heard {
-      if withdrawn_at.get(one.piece.header.movie) is some(at) and one.at > at + 10s {
-        expect cabins.any(cabin => cabin.still_needs(one.piece))
+      if withdrawn_at.get(one.header.movie) is some(at) and one.at > at + 10s {
+        expect cabins.any(cabin => cabin.still_needs(one.header))
       }
     }
 
