@@ -3,25 +3,18 @@
 import sim
 import tasks
 import server/scenarios { checkpoint, main_host }
-import /share/repair
-import /share/wire { Answer, Header, Label, Question, Ticket }
-import /testing/box { Heard, record, with_box }
-import /testing/cabin { Cabin, join, try_to_join }
-import /testing/scene { Film, dial, film, with_abc, with_program, with_server }
-import ./main
-import ./pace
-import ./watch/line { Line }
+import /share/wire { Question }
+import /src/main
+import /src/pace
+import /src/watch/line { Line }
+import /testing/box { Heard, handovers, with_box }
+import /testing/cabin { Cabin, join }
+import /testing/scene {
+  Choice, answers_to, bill, dial, film, pass, poseidon, with_bill, with_poseidon, with_program,
+  with_server,
+}
 
 with scenarios
-
-fn pass(time: Duration) { _ = tasks.sleep(time) }
-
-// It has five segments of ten pieces, and a sixth of two.
-const poseidon = film("poseidon", 71_500)
-
-fn with_poseidon(slot: Duration, scenario: fn()) {
-  with_server([poseidon], "--segment-bytes 14000 --channels 2 --slot {slot}", scenario)
-}
 
 test "plans hold by the clock for slots of any length, and segments of many pieces" {
   slot = each(10ms, 30ms, 200ms, 1s, 7s)
@@ -191,11 +184,6 @@ test "no movie stalls for work that takes short turns, however close together th
   expect_no_stall(Duration.from_ms(turn_ms), Duration.from_ms(slot_ms), pieces)
 }
 
-// They have 13, 16 and 27 segments of two pieces, so most plans outlive a division of the channels.
-const bill = [film("abyss", 19_400), film("jaws", 24_000), film("titanic", 39_001)]
-
-type Choice = Int where 0 <= it < 3
-
 // For 20 seconds, the ship is keen on one movie. Twelve cabins ask for it at once, and then a few
 // others ask for each movie in turn.
 data Craze { favorite: Choice, offset_ms: u8 }
@@ -217,28 +205,10 @@ fn sail(voyage: [Craze]) -> (List<Heard>, List<Cabin>) {
   }))
 }
 
-// Returns the pieces with which a channel went to another movie.
-fn handovers(heard: [Heard]) -> List<Heard> {
-  var latest = Map<u16, (Header, u32)>(), found = List<Heard>()
-  for one in heard {
-    :piece(offset) = one.part else continue
-    header = one.header
-    (before, offset_before) = latest.put(header.channel, (header, offset)) else continue
-    if before.movie != header.movie { found.push(one) }
-
-    // No channel carries two segments in one slot, or goes back to an earlier slot.
-    is_same_segment = before.movie == header.movie and before.segment == header.segment
-    expect before.slot < header.slot
-      or (before.slot == header.slot and is_same_segment and offset_before < offset)
-  }
-
-  found
-}
-
 // Returns how many times a channel changed hands.
 fn check_voyage(voyage: [Craze]) -> Size {
   var moves = 0
-  with_server(bill, "--segment-bytes 1500 --channels 8 --slot 5s --max-wait 90s", () => {
+  with_bill(() => {
     (heard, cabins) = sail(voyage)
     for cabin in cabins {
       expect 10_000 < cabin.ticket.wait_ms <= 90_000
@@ -290,15 +260,6 @@ test "the box keeps its subscription, and a plan holds, while cabins flood the s
     cabin.expect_to_watch(heard)
     expect every slot in 0..13 { heard.any(one => one.header.slot == slot) }
   })
-}
-
-fn answers_to(client: Line) -> List<Answer> {
-  var answers = List<Answer>()
-  while client.receive(Clock.monotonic() + 1s) is some(datagram) {
-    if wire.decode_reply(datagram) is some(reply) { answers.push(reply.answer) }
-  }
-
-  answers
 }
 
 // The subscription goes ahead of the requests that are waiting, and they're all answered.
@@ -426,221 +387,5 @@ test "a hold-up while the server has nothing to send doesn't use up a lease" {
     main_host().pause(29s)
     while box.receive(Clock.monotonic() + 2m) is not none { pieces += 1 }
     expect pieces == 2
-  })
-}
-
-test "spares follow their segment's pieces, and together they're spread over nine tenths of a slot" {
-  feature = film("feature", 5600)
-  with_server([feature], "--repair 2", () => {
-    heard = record(slots: 1)
-    expect heard.map(one => (one.at - heard[0].at).ms()) == [0, 150, 300, 450, 600, 750]
-
-    (pieces, spares) = (heard[..4], heard[4..])
-    expect pieces.all(one => one.is_piece())
-    expect pieces.flat_map(piece => piece.bytes) == feature.contents
-
-    first = pieces[0].header
-    label = Label { size: 5600, checksum: first.label.checksum }
-    header = Header { run: first.run, slot: 0, channel: 0, movie: 0, segment: 0, label }
-    for number, bytes in repair.spares_for(feature.contents, 2) {
-      spare = spares[number]
-      expect spare.header == header and spare.part == :spare(u32(number)) and spare.bytes == bytes
-    }
-  })
-}
-
-test "every segment has its own spares, a silent channel has none, and without repair none has" {
-  (option, full, last) = each(("--repair 3", 3, 2), ("--repair 0", 0, 0), ("", 0, 0))
-  with_server([poseidon], "--segment-bytes 14000 --channels 3 {option}", () => {
-    heard = record(slots: 8)
-    firsts = heard.filter(one => one.part == :piece(0)).map(one => one.header)
-    spares = heard.filter(one => one.is_spare()).map(one => one.header)
-
-    // Two of the channels are silent for two slots each.
-    expect firsts.size == 20 and spares.size == 18 * full + 2 * last
-    for piece in firsts {
-      own = spares.filter(spare => spare.slot == piece.slot and spare.channel == piece.channel)
-      expect own.map(spare => spare.segment)
-        == List.filled(if piece.segment == 5 { last } else { full }, piece.segment)
-    }
-  })
-}
-
-test "with --repair 16, spares add under 12% to a channel's bytes" {
-  (option, bytes) = each(("--repair 16", 536_986), ("", 513_962))
-  with_server([film("feature", 500_000)], option, () => {
-    expect record(slots: 1).sum(one => one.datagram_size) == bytes and bytes <= 575_637
-  })
-}
-
-test "the buffer is enough for the spares too, with less than a segment and its spares left over" {
-  feature = film("feature", each(1, 4200, 4201, 30_000, 33_600))
-  with_server([feature], "--segment-bytes 4200 --channels {each(1, 4)} --repair 16", () => {
-    (heard, cabins) = tasks.all(
-      () => record(slots: 28),
-      () => List.filled_by(8, _ => {
-        pass(1s)
-        join(feature)
-      }),
-    )
-
-    for cabin in cabins {
-      slowest = cabin.delayed_by(100ms)
-      held = slowest.most_bytes_held(slowest.received(heard))
-      expect held <= cabin.ticket.buffer_bytes < held + 8400
-    }
-  })
-}
-
-// Runs a server, and returns what a cabin is told of its movie after that long.
-fn plan_for_long_movie(feature: Film, option: Str, after: Duration) -> Ticket {
-  options = "--listen 127.0.0.1:8090 --movies movies --channels 5 --segment-bytes 1000 {option}"
-  server = main_host().start_command(options)
-
-  // Reading 7,200 segments from the simulated disk takes longer than a scene waits for a start.
-  expect scenarios.becomes_true(1m, () => server.stdout().contains("listening"))
-  var cabin = dial()
-  expect cabin.ask(:listing(0)) is :listing(listing)
-    and listing.channels == 5
-    and listing.longest_wait_ms == 482_000
-
-  pass(after)
-  ticket = join(feature).ticket
-  server.signal(:term)
-  expect server.wait_for_exit(1s) == 0
-  Ticket { ..ticket, run: 0 }
-}
-
-test "repair changes nothing in a listing or a plan but the buffer" {
-  feature = Film { title: "feature", contents: List.filled(7_200_000, u8(7)) }
-  after = each(0s, 500s)
-  scenarios.run(main.main, autostart: false, files: [("movies/feature", feature.contents)], () => {
-    plain = plan_for_long_movie(feature, "", after)
-    expect plan_for_long_movie(feature, "--repair 0", after) == plain
-
-    // Each segment is one piece, and has two spares.
-    expect plan_for_long_movie(feature, "--repair 16", after)
-      == Ticket { ..plain, buffer_bytes: 3 * plain.buffer_bytes }
-  })
-}
-
-fn withdraw(title: Str) {
-  var box = dial()
-  expect box.ask(:withdraw(title)) == :withdrawn
-}
-
-test "a channel that the remaining movie can't use falls silent, and has no spares" {
-  (option, spares_each) = each(("", 0), ("--repair 16", 2))
-  with_abc(option, () => {
-    pass(each(0s, 5500ms))
-    for title in ["a", "b"] { withdraw(title) }
-    pass(each(2001ms, 3s))
-    var cabin = dial()
-    expect cabin.ask(:listing(0)) is :listing(listing)
-      and listing.title == "c"
-      and listing.channels == 7
-      and listing.longest_wait_ms == 3000
-
-    heard = record(slots: 10)
-    pieces = heard.filter(one => one.is_piece()).map(one => one.header)
-    spares = heard.filter(one => one.is_spare()).map(one => one.header)
-    channels = Set.of(pieces.map(piece => piece.channel))
-    expect channels.size == 7 and pieces.all(piece => piece.movie == 2)
-    expect spares.all(spare => spare.movie == 2 and channels.has(spare.channel))
-    for channel in channels {
-      expect spares.count(spare => spare.channel == channel) == 10 * spares_each
-    }
-  })
-}
-
-// After a pause, four cabins ask for a movie at once. Meanwhile, two senders at the box may
-// withdraw one.
-data Rush { after_seconds: PauseSeconds, wanted: Choice, withdrawn: Choice? }
-
-type PauseSeconds = Int where 0 <= it <= 40
-type Rushes = List<Rush> where it.size <= 10
-
-// `withdrawn_at` has when the box was told, for each movie that was withdrawn earlier.
-fn rush_in(rush: Rush, withdrawn_at: Map<Int, MonotonicTime>) -> List<Cabin> {
-  (joined, _) = tasks.all(
-    () => tasks.map_index(4, number => try_to_join(bill[rush.wanted], u16(number))),
-    () => if rush.withdrawn is some(movie) {
-      tasks.each_index(2, _ => withdraw(bill[movie].title))
-    },
-  )
-
-  cabins = joined.filter_map(cabin => cabin)
-  if withdrawn_at.has(rush.wanted) {
-    expect cabins.is_empty()
-  } else if rush.withdrawn != rush.wanted {
-    expect cabins.size == 4
-  }
-
-  cabins
-}
-
-fn check_rushes(rushes: [Rush]) {
-  with_server(bill, "--segment-bytes 1500 --channels 8 --slot 5s --max-wait 90s", () => {
-    since = checkpoint()
-    (heard, (cabins, withdrawn_at)) = with_box(
-      1s * rushes.sum(rush => rush.after_seconds) + 5m,
-      () => {
-        var joined = List<Cabin>(), told_at = Map<Int, MonotonicTime>()
-        for rush in rushes {
-          pass(1s * rush.after_seconds)
-          joined.append(rush_in(rush, told_at))
-          if rush.withdrawn is some(movie) { _ = told_at.get_or_insert(movie, Clock.monotonic()) }
-        }
-
-        (joined, told_at)
-      },
-    )
-
-    for cabin in cabins {
-      expect 10_000 < cabin.ticket.wait_ms <= 90_000
-      cabin.expect_to_watch(heard)
-    }
-
-    // Two slots after its withdrawal, a movie is only on the channels that a plan still needs.
-    for one in heard {
-      if withdrawn_at.get(one.header.movie) is some(at) and one.at > at + 10s {
-        expect cabins.any(cabin => cabin.still_needs(one.header))
-      }
-    }
-
-    _ = handovers(heard)
-    expect since.log_lines().size == withdrawn_at.size
-  })
-}
-
-test "plans hold through withdrawals, and a withdrawn movie is only sent for them" (
-  rushes: Rushes,
-) {
-  check_rushes(rushes)
-}
-
-test "of requests that pile up, those before a withdrawal get plans that hold, and none after it" {
-  with_poseidon(1s, () => {
-    (heard, cabins) = with_box(20s, () => {
-      var caller = dial()
-      expect caller.ask(:listing(0)) is :listing(_)
-      main_host().pause(50ms)
-      for number in 0..41 {
-        caller.send(
-          if number == 20 { :withdraw("poseidon") } else { :plan(u16(number), "poseidon") }
-        )
-      }
-
-      pass(60ms)
-      told_at = Clock.monotonic()
-      answers = answers_to(caller)
-      expect answers[20..] == [Answer.withdrawn] + List.filled(20, Answer.refused(:no_such_movie))
-      answers[..20].map(answer => {
-        :plan(ticket) = answer else panic("no plan")
-        Cabin { film: poseidon, ticket, told_at }
-      })
-    })
-
-    for cabin in cabins { cabin.expect_to_watch(heard) }
   })
 }

@@ -65,3 +65,21 @@ fn hear(datagram: [u8]) -> Heard {
   Spare { header, number, bytes } = wire.decode_spare(datagram) else panic("an unknown datagram")
   Heard { at, header, part: :spare(number), bytes, datagram_size }
 }
+
+// Returns the pieces with which a channel went to another movie.
+pub fn handovers(heard: [Heard]) -> List<Heard> {
+  var latest = Map<u16, (Header, u32)>(), found = List<Heard>()
+  for one in heard {
+    :piece(offset) = one.part else continue
+    header = one.header
+    (before, offset_before) = latest.put(header.channel, (header, offset)) else continue
+    if before.movie != header.movie { found.push(one) }
+
+    // No channel carries two segments in one slot, or goes back to an earlier slot.
+    is_same_segment = before.movie == header.movie and before.segment == header.segment
+    expect before.slot < header.slot
+      or (before.slot == header.slot and is_same_segment and offset_before < offset)
+  }
+
+  found
+}
