@@ -106,7 +106,7 @@ These hold for every movie length, joining time and history. Those about a reque
 - It stays on a channel only while one of its earlier plans still needs that channel.
 
 ## What's only tested, or checked at run time
-- The proofs stop at the ticket and at the segments that are ready to send. Cutting those into pieces, sending them and their spares in the right slot, sleeping until each round is due and writing the log are tested. src/playback.tests follows plans by the clock against the real server on a simulated network, with slots from 10 ms to 7 s, hold-ups, and channels that move back and forth under hundreds of plans.
+- The proofs stop at the ticket and at the segments that are ready to send. Cutting those into pieces, sending them and their spares in the right slot, sleeping until each round is due and writing the log are tested. The tests in src/timed/ follow plans by the clock against the real server on a simulated network, with slots from 10 ms to 7 s, hold-ups, and channels that move back and forth under hundreds of plans.
 - No proof says that the server keeps up, since it may always put the timetable off. The compiler checks that it makes no blocking call on a file while it serves. That a slow disk or other work on its core stalls no movie is tested, in simulation.
 - The bytes of each datagram are tested against PROTOCOL.md. That a token can't be used from another address is tested, and so is when a token or a lease runs out.
 - That the box's requests to subscribe and unsubscribe get through a flood, and in order, is tested in simulation. slow/flood.stet tries its renewals in a real one. It isn't certain: a flood that's faster than the server can even read still loses some, so the box has to keep trying.
