@@ -2,65 +2,125 @@
 import net
 import tasks
 import server/scenarios { HostProcess, main_host }
-import /share/wire { Spare }
+import /share/wire { Spare, Ticket }
 import /testing/noise { noise }
 import /testing/scene { Film, with_server }
 
 with scenarios
 
-// One of a segment's datagrams. Its place counts pieces and spares together, in the order sent.
-data Passing { segment: Int, place: Int, spare: Spare?, datagram: List<u8> }
+// Names one of a segment's datagrams. Its place counts pieces and spares together, in the order
+// sent.
+data DatagramId { segment: Int, place: Int }
 
-fn identify(datagram: [u8]) -> Passing? {
+fn identify(datagram: [u8]) -> DatagramId? {
   if wire.decode_piece(datagram) is some(piece) {
-    return Passing {
-      segment: piece.header.segment,
-      place: piece.offset / 1400,
-      spare: none,
-      datagram,
-    }
+    return DatagramId { segment: piece.header.segment, place: piece.offset / 1400 }
   }
 
-  spare = try wire.decode_spare(datagram)
-  place = Int(spare.header.label.size).ceil_div(1400) + spare.number
-  Passing { segment: spare.header.segment, place, spare, datagram }
+  Spare { header, number, .. } = try wire.decode_spare(datagram)
+  DatagramId { segment: header.segment, place: Int(header.label.size).ceil_div(1400) + number }
 }
 
-// - `lost`: the segment and the place of each datagram that's lost, whenever it's sent.
+fn some_of(segment: Int, places: [Int]) -> List<DatagramId> {
+  places.map(place => DatagramId { segment, place })
+}
+
+fn run_of(segment: Int, first: Int, count: Size) -> List<DatagramId> {
+  List.filled_by(count, at => DatagramId { segment, place: first + at })
+}
+
+// - `lost`: the datagrams that are lost, whenever they're sent.
 // - `spoils`: a segment whose spares have their contents changed.
 // - `reverses`: each slot's datagrams are held until it's nearly over, and then come backward,
 //   twice.
 // - `lasts`: after this long, nothing gets through.
 // - `plan_delay`: how much longer than the pieces the plan takes.
-// - `late`: the segment, the place and the delay of each datagram that's late, whenever it's sent.
+// - `late`: the delay of each datagram that's late, whenever it's sent.
 data Wiring {
-  lost: List<(Int, Int)> = [],
+  lost: List<DatagramId> = [],
   drops_spares: Bool = false,
   spoils: Int? = none,
   reverses: Bool = false,
   lasts: Duration = 1h,
   plan_delay: Duration = 0s,
-  late: List<(Int, Int, Duration)> = [],
+  late: Map<DatagramId, Duration> = Map(),
 }
 
-fn Wiring.pass(self, passing: Passing) -> List<u8>? {
-  if @lost.has((passing.segment, passing.place)) { return none }
-  spare = passing.spare else return passing.datagram
+// Returns what gets through of a piece or a spare.
+fn Wiring.pass(self, id: DatagramId, datagram: [u8]) -> List<u8>? {
+  if @lost.has(id) { return none }
+  spare = wire.decode_spare(datagram) else return datagram
   if @drops_spares { return none }
-  if @spoils != passing.segment { return passing.datagram }
+  if @spoils != id.segment { return datagram }
   Spare { ..spare, bytes: spare.bytes.map(byte => byte ^ 0x55) }.encode()
 }
 
-fn Wiring.delay(self, passing: Passing) -> Duration {
-  @late.first_where(one => one.0 == passing.segment and one.1 == passing.place)?.2 else 0s
+fn ticket_in(datagram: [u8]) -> Ticket? {
+  if wire.decode_reply(datagram)?.answer is some(:plan(ticket)) { ticket } else { none }
 }
 
-fn run_of(segment: Int, first: Int, count: Size) -> List<(Int, Int)> {
-  List.filled_by(count, at => (segment, first + at))
+// The datagrams that are on their way through the wiring. Those in `to_reverse` have no set time.
+type Cable {
+  wiring: Wiring,
+  cut_at: MonotonicTime,
+  delayed: List<Delayed> = [],
+  to_reverse: List<List<u8>> = [],
 }
 
-// `shown_in_time` has, for each segment, the bytes that had been written just before it had to
-// play.
+data Delayed { due: MonotonicTime, datagram: List<u8> }
+
+fn Cable.put(edit self, datagram: [u8]) {
+  if Clock.monotonic() > @cut_at { return }
+  if identify(datagram) is some(id) {
+    passed = @wiring.pass(id, datagram) else return
+    if @wiring.reverses {
+      @to_reverse.push(passed)
+    } else {
+      @delay(passed, @wiring.late.get(id) else 0s)
+    }
+  } else if ticket_in(datagram) is not none {
+    @delay(datagram, @wiring.plan_delay)
+  } else {
+    @delay(datagram, 0s)
+  }
+}
+
+fn Cable.delay(edit self, datagram: [u8], time: Duration) {
+  @delayed.push(Delayed { due: Clock.monotonic() + time, datagram })
+}
+
+fn Cable.until_due(self) -> Duration {
+  @delayed.map(one => one.due - Clock.monotonic()).min() else forever
+}
+
+fn Cable.take_due(edit self) -> List<List<u8>> {
+  now = Clock.monotonic()
+  due = @delayed.filter(one => one.due <= now).map(one => copy one.datagram)
+  @delayed.retain(one => one.due > now)
+  due
+}
+
+fn Cable.take_reversed(edit self) -> List<List<u8>> { replace(edit @to_reverse, []).reversed() }
+
+// Notes how many bytes the viewer has written just before each segment has to play.
+type Timekeeper { deadlines: List<MonotonicTime> = [], shown_in_time: List<Size> = [] }
+
+const look_interval = 5ms
+
+// It may look as much as `look_interval` after a deadline, so they're 10 ms early.
+fn Timekeeper.start(edit self, ticket: Ticket) {
+  @deadlines = List.filled_by(ticket.legs.sum(leg => Int(leg.segment_count)), segment => {
+    Clock.monotonic() + Duration.from_ms(ticket.wait_ms + segment * ticket.slot_ms - 10)
+  })
+}
+
+fn Timekeeper.look_at(edit self, viewer: HostProcess) {
+  if @deadlines.get(@shown_in_time.size) is some(due) and Clock.monotonic() >= due {
+    @shown_in_time.push(viewer.stdout_bytes().size)
+  }
+}
+
+// How a run of the viewer went. `shown_in_time` is what the timekeeper noted.
 data Viewing { exit_code: Int?, shown: List<u8>, report: Text, shown_in_time: List<Size> }
 
 fn receive(socket: net.Socket, limit: Duration) -> (List<u8>, net.Peer)? {
@@ -71,72 +131,37 @@ fn receive(socket: net.Socket, limit: Duration) -> (List<u8>, net.Peer)? {
 }
 
 // The viewer calls `near`, and `far` is connected to the server.
-type Relay { wiring: Wiring, near: net.Socket, far: net.Socket, cabin: net.Peer }
+type Relay { near: net.Socket, far: net.Socket, cabin: net.Peer }
 
 fn Relay.carry_requests(self) {
   while receive(@near, forever) is some((request, _)) { _ = Udp.write(@far, request) }
 }
 
-// Returns `shown_in_time`, once the viewer has ended.
-fn Relay.carry_channels(self, process: HostProcess) -> List<Size> {
-  var deadlines = List<MonotonicTime>(), shown_in_time = List<Size>(), held = List<List<u8>>()
-  var delayed = List<Delayed>()
-  cut_at = Clock.monotonic() + @wiring.lasts
+// Returns once the viewer has ended.
+fn Relay.carry_channels(self, edit cable: Cable, edit timekeeper: Timekeeper, viewer: HostProcess) {
   loop {
-    @send_due(edit delayed)
-    if deadlines.get(shown_in_time.size) is some(due) and Clock.monotonic() >= due {
-      shown_in_time.push(process.stdout_bytes().size)
+    for due in cable.take_due() { _ = Udp.reply(@near, @cabin, due) }
+    timekeeper.look_at(viewer)
+
+    if receive(@far, min(cable.until_due(), look_interval)) is some((datagram, _)) {
+      if ticket_in(datagram) is some(ticket) { timekeeper.start(ticket) }
+      cable.put(datagram)
+    } else if viewer.exit_code() is none {
+      @send_twice(cable.take_reversed())
+    } else {
+      return
     }
-
-    limit = delayed.map(one => one.due - Clock.monotonic()).min() else 5ms
-    (datagram, _) = receive(@far, min(limit, 5ms)) else {
-      if process.exit_code() is not none { return shown_in_time }
-      @send_backward(replace(edit held, []))
-      continue
-    }
-
-    if Clock.monotonic() > cut_at { continue }
-    if identify(datagram) is some(passing) {
-      passed = @wiring.pass(passing) else continue
-      if @wiring.reverses {
-        held.push(passed)
-      } else {
-        delayed.push(Delayed { due: Clock.monotonic() + @wiring.delay(passing), datagram: passed })
-      }
-
-      continue
-    }
-
-    // It may look as much as 5 ms after a deadline, so they're 10 ms early.
-    if wire.decode_reply(datagram)?.answer is some(:plan(ticket)) {
-      deadlines = List.filled_by(ticket.legs.sum(leg => Int(leg.segment_count)), segment => {
-        Clock.monotonic() + Duration.from_ms(ticket.wait_ms + segment * ticket.slot_ms - 10)
-      })
-
-      delayed.push(Delayed { due: Clock.monotonic() + @wiring.plan_delay, datagram })
-      continue
-    }
-
-    _ = Udp.reply(@near, @cabin, datagram)
   }
-}
-
-data Delayed { due: MonotonicTime, datagram: List<u8> }
-
-fn Relay.send_due(self, edit delayed: List<Delayed>) {
-  now = Clock.monotonic()
-  for one in delayed {
-    if one.due <= now { _ = Udp.reply(@near, @cabin, one.datagram) }
-  }
-
-  delayed.retain(one => one.due > now)
 }
 
 // A simulated socket holds 256 datagrams, so this pauses to let the viewer read them.
-fn Relay.send_backward(self, datagrams: [List<u8>]) {
-  for at, datagram in reverse datagrams {
-    for _ in 0..2 { _ = Udp.reply(@near, @cabin, datagram) }
-    if at % 100 == 0 { _ = tasks.sleep(1ms) }
+fn Relay.send_twice(self, datagrams: [List<u8>]) {
+  for burst in datagrams.chunks(100) {
+    for datagram in burst {
+      for _ in 0..2 { _ = Udp.reply(@near, @cabin, datagram) }
+    }
+
+    _ = tasks.sleep(1ms)
   }
 }
 
@@ -145,18 +170,22 @@ fn watch_through(wiring: Wiring, movie: [u8], options: Str = "--repair 16") -> V
   with_server([Film { title: "static", contents: movie }], options, () => {
     near = net.listen_udp("127.0.0.1", 8091)
     :ok(far) = Udp.connect("127.0.0.1", 8090) else panic("no socket")
-    process = main_host().start_command("--server 127.0.0.1:8091 static", program: "watch")
+    viewer = main_host().start_command("--server 127.0.0.1:8091 static", program: "watch")
     (request, cabin) = receive(near, 5s) else panic("the viewer didn't call")
     _ = Udp.write(far, request)
 
-    relay = Relay { wiring, near, far, cabin }
-    shown_in_time =
-      tasks.cancel_when(() => relay.carry_channels(process), () => relay.carry_requests())
+    relay = Relay { near, far, cabin }
+    var cable = Cable { wiring, cut_at: Clock.monotonic() + wiring.lasts }
+    var timekeeper = Timekeeper {}
+    tasks.cancel_when(
+      () => relay.carry_channels(edit cable, edit timekeeper, viewer),
+      () => relay.carry_requests(),
+    )
     viewings.push(Viewing {
-      exit_code: process.exit_code(),
-      shown: process.stdout_bytes(),
-      report: process.stderr(),
-      shown_in_time,
+      exit_code: viewer.exit_code(),
+      shown: viewer.stdout_bytes(),
+      report: viewer.stderr(),
+      shown_in_time: timekeeper.shown_in_time,
     })
   })
 
@@ -197,38 +226,54 @@ test "if no piece is lost, nothing is repaired, whether the spares come, are dro
 }
 
 test "two lost pieces are repaired, and so is a run of 16" {
-  wiring = Wiring { lost: [(0, 0), (0, 357)] + run_of(3, 100, 16) }
+  wiring = Wiring {
+    lost: some_of(segment: 0, places: [0, 357]) + run_of(segment: 3, first: 100, count: 16),
+  }
+
   watch_through(wiring, feature()).expect_whole(feature(), repaired: 2)
 }
 
 test "a segment that's beyond repair is left out, and the next is still repaired" {
-  wiring = Wiring { lost: run_of(5, 0, 100) + [(6, 77)] }
+  wiring = Wiring {
+    lost: run_of(segment: 5, first: 0, count: 100) + [DatagramId { segment: 6, place: 77 }],
+  }
+
   watch_through(wiring, feature()).expect_to_lack(feature(), segment: 5, repaired: 1)
 }
 
 test "a last segment of one byte is rebuilt from either of its spares" {
-  wiring = Wiring { lost: [(1, 0), (1, each(1, 2))] }
+  wiring = Wiring { lost: some_of(segment: 1, places: [0, each(1, 2)]) }
   watch_through(wiring, noise(500_001)).expect_whole(noise(500_001), repaired: 1)
 }
 
 test "segments are repaired from datagrams that come backward, and twice" {
-  wiring = Wiring { lost: List.filled_by(10, segment => (segment, 0)), reverses: true }
+  wiring = Wiring {
+    lost: List.filled_by(10, segment => DatagramId { segment, place: 0 }),
+    reverses: true,
+  }
+
   watch_through(wiring, feature()).expect_whole(feature(), repaired: 10)
 }
 
 test "a segment that's rebuilt from wrong spares isn't shown" {
-  wiring = Wiring { lost: [(2, 5)], spoils: 2 }
+  wiring = Wiring { lost: [DatagramId { segment: 2, place: 5 }], spoils: 2 }
   watch_through(wiring, feature()).expect_to_lack(feature(), segment: 2, repaired: 0)
 }
 
 test "without repair, one lost piece loses its segment" {
-  viewing = watch_through(Wiring { lost: [(4, 9)] }, feature(), each("--repair 0", ""))
+  viewing = watch_through(
+    Wiring { lost: [DatagramId { segment: 4, place: 9 }] },
+    feature(),
+    each("--repair 0", ""),
+  )
   viewing.expect_to_lack(feature(), segment: 4, repaired: 0)
 }
 
 test "a movie none of whose pieces come is shown in time, from its spares" {
   wiring = Wiring {
-    lost: List.filled_by(4, segment => segment).flat_map(segment => run_of(segment, 0, 3)),
+    lost: List
+      .filled_by(4, segment => segment)
+      .flat_map(segment => run_of(segment, first: 0, count: 3)),
   }
 
   slot = each("10ms", "200ms", "1s", "7s")
@@ -237,7 +282,7 @@ test "a movie none of whose pieces come is shown in time, from its spares" {
 }
 
 test "a viewer that loses the server still says what it repaired" {
-  wiring = Wiring { lost: [(0, 0)], lasts: 6s }
+  wiring = Wiring { lost: [DatagramId { segment: 0, place: 0 }], lasts: 6s }
   viewing = watch_through(wiring, noise(40_000), "--repair 2 --segment-bytes 2000")
   expect viewing.exit_code == 1 and viewing.report.contains("the server has gone")
   viewing.expect_repairs(1)
@@ -255,13 +300,13 @@ test "whatever is lost within the limits, each segment is shown before it has to
   strength: Strength,
 ) {
   movie = noise(losses.size * segment_size - short_by % segment_size)
-  var lost = List<(Int, Int)>()
+  var lost = List<DatagramId>()
   for segment, loss in losses {
     pieces = min(segment_size, movie.size - segment * segment_size).ceil_div(1400)
 
     // Each begins at a piece, so that the segment needs repair.
     lost.append(match loss {
-      :two(first, second) => [(segment, first % pieces), (segment, second % (pieces + 2))]
+      :two(first, second) => some_of(segment, [first % pieces, second % (pieces + 2)])
       :run(first) => run_of(segment, first % pieces, min(strength, pieces))
     })
   }
@@ -289,17 +334,22 @@ test "pieces that overtake the plan aren't lost" {
 
 test "a piece that's a little late is waited for" {
   (slot, delay) = each(slots_and_delays)
-  expect_short_to_be_whole(Wiring { late: [(0, 1, delay)] }, slot, repair: 0)
+  late = Map.of_pairs([(DatagramId { segment: 0, place: 1 }, delay)])
+  expect_short_to_be_whole(Wiring { late }, slot, repair: 0)
 }
 
 test "a segment whose pieces and spares are all a little late is waited for" {
   (slot, delay) = each(slots_and_delays)
-  wiring = Wiring { late: List.filled_by(4, place => (0, place, delay)) }
+  wiring = Wiring { late: Map.of(run_of(segment: 0, first: 0, count: 4), id => (id, delay)) }
   expect_short_to_be_whole(wiring, slot, repair: 16)
 }
 
 test "with short slots, a segment whose piece never comes is still left out and reported" {
-  viewing = watch_through(Wiring { lost: [(5, 1)] }, short(), "--slot 10ms --segment-bytes 2800")
+  viewing = watch_through(
+    Wiring { lost: [DatagramId { segment: 5, place: 1 }] },
+    short(),
+    "--slot 10ms --segment-bytes 2800",
+  )
   expect viewing.exit_code == 1 and viewing.report.contains("segment 5 was lost")
   expect viewing.shown == short()[..5 * 2800] + short()[6 * 2800..]
 }
@@ -325,7 +375,11 @@ test "the movie is whole if no piece or plan is over 100 ms late, whatever the s
   has_spares: Bool,
 ) {
   // The delays are dealt out in turn to each segment's two pieces and two spares.
-  late = List.filled_by(64 * 4, at => (at / 4, at % 4, 1ms * delays_ms[at % delays_ms.size]))
+  var late = Map<DatagramId, Duration>()
+  for at in 0..64 * 4 {
+    late[DatagramId { segment: at / 4, place: at % 4 }] = 1ms * delays_ms[at % delays_ms.size]
+  }
+
   wiring = Wiring { plan_delay: 1ms * plan_delay_ms, late }
   expect_short_to_be_whole(wiring, 1ms * slot_ms, repair: if has_spares { 16 } else { 0 })
 }
