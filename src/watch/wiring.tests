@@ -39,6 +39,7 @@ fn run_of(segment: Int, first: Int, count: Size) -> List<DatagramId> {
 data Wiring {
   lost: List<DatagramId> = [],
   drops_spares: Bool = false,
+  drops_first_plan: Bool = false,
   spoils: Int? = none,
   reverses: Bool = false,
   lasts: Duration = 1h,
@@ -65,6 +66,7 @@ type Cable {
   cut_at: MonotonicTime,
   delayed: List<Delayed> = [],
   to_reverse: List<List<u8>> = [],
+  plan_count: Int = 0,
 }
 
 data Delayed { due: MonotonicTime, datagram: List<u8> }
@@ -79,6 +81,8 @@ fn Cable.put(edit self, datagram: [u8]) {
       @delay(passed, @wiring.late.get(id) else 0s)
     }
   } else if ticket_in(datagram) is not none {
+    @plan_count += 1
+    if @wiring.drops_first_plan and @plan_count == 1 { return }
     @delay(datagram, @wiring.plan_delay)
   } else {
     @delay(datagram, 0s)
@@ -120,8 +124,15 @@ fn Timekeeper.look_at(edit self, viewer: HostProcess) {
   }
 }
 
-// How a run of the viewer went. `shown_in_time` is what the timekeeper noted.
-data Viewing { exit_code: Int?, shown: List<u8>, report: Text, shown_in_time: List<Size> }
+// How a run of the viewer went. `shown_in_time` is what the timekeeper noted, and `plan_count` is
+// how many plans the server sent.
+data Viewing {
+  exit_code: Int?,
+  shown: List<u8>,
+  report: Text,
+  shown_in_time: List<Size>,
+  plan_count: Int,
+}
 
 fn receive(socket: net.Socket, limit: Duration) -> (List<u8>, net.Peer)? {
   var bytes = List<u8>()
@@ -186,6 +197,7 @@ fn watch_through(wiring: Wiring, movie: [u8], options: Str = "--repair 16") -> V
       shown: viewer.stdout_bytes(),
       report: viewer.stderr(),
       shown_in_time: timekeeper.shown_in_time,
+      plan_count: cable.plan_count,
     })
   })
 
@@ -322,6 +334,13 @@ fn short() -> List<u8> { noise(179_200) }
 fn expect_short_to_be_whole(wiring: Wiring, slot: Duration, repair: Int) {
   viewing = watch_through(wiring, short(), "--slot {slot} --segment-bytes 2800 --repair {repair}")
   expect not viewing.report.contains("lost")
+  expect viewing.exit_code == 0 and viewing.shown == short()
+}
+
+test "a viewer whose plan is lost asks once more, and sees the whole movie" {
+  viewing =
+    watch_through(Wiring { drops_first_plan: true }, short(), "--slot 100ms --segment-bytes 2800")
+  expect viewing.plan_count == 2
   expect viewing.exit_code == 0 and viewing.shown == short()
 }
 
