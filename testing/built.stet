@@ -25,11 +25,10 @@ pub fn Programs.with_server<E>(self, options: Str, f: fn() fails E) {
   if exec.stop(server, :term, 10s) is not :exited(0) { panic("the server didn't stop cleanly") }
 }
 
-// Panics unless the viewer exits with 0, and what it wrote is the same as the movie's file. That
-// goes through a file in tmp/, since a movie may be too large for memory.
+// Panics unless the viewer exits with 0, and what it wrote is the same as the movie's file. A movie
+// may be too large for memory, so it's written to a hidden file, which no server will offer.
 pub fn Programs.check_watching(self, folder: Path, title: Str, timeout: Duration = 1m) {
-  io.make_folders("tmp")
-  seen: Path = "tmp/seen-{@port}"
+  seen: Path = "{folder}/.seen-{@port}"
   ended = exec.run(
     exec.any_program(@viewer, ["--server", "127.0.0.1:{@port}", title]),
     exec.Start { output: :file(seen, :truncate), error: :inherit },
