@@ -24,7 +24,9 @@ pub fn LeaseClock.time(self, pace: Pace, now: MonotonicTime) -> MonotonicTime {
 pub fn LeaseClock.check_in(edit self, pace: Pace, now: MonotonicTime) {
   // The time carries on from where it was, and no hold-up can add over two seconds to it.
   claim @time(pace, now) == (old self).time(pace, now)
-  claim every later: MonotonicTime { @time(pace, later) <= @time(pace, now) + 2s }
+  claim every later_pace: Pace {
+    every later: MonotonicTime { @time(later_pace, later) <= @time(pace, now) + 2s }
+  }
 
   arrived = pace.timetable_time(now)
   @missed += max(arrived - @checked_in - max_absence, 0s)
